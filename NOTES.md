@@ -1,0 +1,19 @@
+# Notes
+
+## Open questions
+- **Are grids flat?** SPEC.md speaks of open ground and gives no number of dimensions. A grid has
+  two, with one spacing for each. A single row serves as a line, and there are no volumes.
+- **What is a signed distance measured from?** SPEC.md doesn't say. It's taken to be the outline of
+  a shape that the user gives, negative inside, with no regard to speeds.
+- **What if a source is on a cell with zero speed?** It's refused, since the front may not be there,
+  and dropping it silently would hide a mistake.
+
+## Rules that must always hold
+1. Cells are settled once each, in nondecreasing time.
+2. The front never enters a cell with zero speed.
+3. With no time limit, a cell is unreached exactly when it's cut off from every source.
+4. Stopping at a time limit gives exactly the same values as the full run for every cell settled.
+5. Times, labels and distances are those of travel in any direction, and not just along the grid.
+6. A route only goes downhill, never touches a cell with zero speed, and ends at a source with the
+   label that claims its first cell.
+7. A signed distance is never on the wrong side of the outline.
