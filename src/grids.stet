@@ -1,0 +1,51 @@
+// The shape of a grid, and how its cells map to positions in a list.
+
+import ./problems { Problem }
+
+pub data Cell { column: Int, row: Int }
+
+pub fn Cell.new(column: Int, row: Int) -> Cell { Cell { column, row } }
+
+// A rectangle of cells, each `dx` wide and `dy` high. A list with a value for each cell holds them
+// row by row.
+pub type Grid {
+  pub readonly columns: Size,
+  pub readonly rows: Size,
+  pub readonly cell_count: Size,
+  pub readonly dx: F64,
+  pub readonly dy: F64,
+} where cell_count == columns * rows
+
+pub fn Grid.new(columns: Int, rows: Int, dx: F64 = 1.0, dy: F64 = 1.0) -> Grid fails Problem {
+  width = Size.of(columns) else fail :bad_size
+  height = Size.of(rows) else fail :bad_size
+  product = width.checked_mul(height) else fail :bad_size
+  cell_count = Size.of(product) else fail :bad_size
+  if not is_spacing(dx, width) or not is_spacing(dy, height) { fail :bad_spacing }
+  Grid { columns: width, rows: height, cell_count, dx, dy }
+}
+
+// The whole side has to be finite too, or a point on it would have no coordinates.
+fn is_spacing(spacing: F64, count: Size) -> Bool {
+  spacing > 0.0 and (spacing * F64(count)).is_finite()
+}
+
+// Returns the cell's position in a list of the grid's values, or none if it's off the grid.
+pub fn Grid.index(self, cell: Cell) -> Size? {
+  claim if result is some(index) { index < @cell_count }
+
+  if not (0 <= cell.column < @columns and 0 <= cell.row < @rows) { return none }
+  cell.row * @columns + cell.column
+}
+
+// Returns the cell at a position in a list of the grid's values.
+pub fn Grid.cell(self, index: Size) -> Cell {
+  require index < @cell_count
+
+  Cell(index % @columns, index / @columns)
+}
+
+// Lists a value for each cell, row by row.
+pub fn Grid.map<T: Owned>(self, value_of: fn(Cell) -> T) -> List<T> {
+  List.filled_by(@cell_count, index => value_of(@cell(index)))
+}
