@@ -1,0 +1,48 @@
+// The small quadratic that gives a cell's time from those of two settled neighbors.
+//
+// One neighbor has just been settled, and its axis is called `along`. The other was settled `lag`
+// earlier, on the axis called `across`. A straight front that passed both reaches the cell after
+// the `delay` that solves
+//
+//     (delay / along)^2 + ((delay + lag) / across)^2 = (1 / speed)^2
+//
+// That's solved in ratios from 0 to 1. Squaring a spacing or a speed, as the textbook formula does,
+// overflows long before the answer would.
+
+// The right triangle that joins the centers of the cell and its two neighbors. The altitude runs
+// from the cell to the hypotenuse.
+pub type Stencil { along: F64, across: F64, altitude: F64, along_cosine: F64, across_cosine: F64 }
+
+// `weight` is how much of the answer is due to the neighbor that has just been settled, from 0 to
+// 1. It's also that axis's part of the front's direction, measured in cells.
+pub data Crossing { delay: F64, weight: F64 }
+
+pub fn Stencil.new(along: F64, across: F64) -> Stencil {
+  shorter = min(along, across)
+  altitude = shorter / (shorter / max(along, across)).hypot(1.0)
+  Stencil {
+    along,
+    across,
+    altitude,
+    along_cosine: altitude / along,
+    across_cosine: altitude / across,
+  }
+}
+
+// Returns the delay of a front that comes directly from the neighbor that has just been settled.
+pub fn Stencil.straight(self, speed: F64) -> F64 { @along / speed }
+
+// Solves the quadratic. Returns none if the lag is too long for one front to have passed both.
+pub fn Stencil.oblique(self, speed: F64, lag: F64) -> Crossing? {
+  slope = lag / (@across / speed)
+  if not (slope < 1.0) { return none }
+
+  rest = 1.0 - slope * slope
+  lean = slope * @across_cosine
+  root = (rest + lean * lean).sqrt()
+  advance = rest / (root + lean)  // This is root - lean, in a form that can't round below 0.
+  Crossing {
+    delay: @altitude * advance / speed,
+    weight: advance * @along_cosine * @along_cosine / root,
+  }
+}
