@@ -3,8 +3,56 @@
 pub module
 
 import ./src/grids
+import ./src/marching { Front, Seed }
 import ./src/problems
 
 pub type Cell = grids.Cell
 pub type Grid = grids.Grid
 pub type Problem = problems.Problem
+
+// A front leaves the center of `cell` at the time `start`.
+pub data Source { cell: Cell, start: F64 = 0.0 }
+
+// What a march found. A cell that wasn't settled is unreached: it has zero speed, is cut off from
+// every source, lies past the time limit or is off the grid.
+pub type Arrivals { front: Front }
+
+// Spreads a front from the sources, and settles every cell that it reaches at or before `limit`.
+// `speeds` has a speed for each cell, row by row, and the front never enters one where it's zero.
+pub fn march(grid: Grid, speeds: [F64], sources: [Source], limit: F64 = F64.infinity()) -> Arrivals
+    fails Problem {
+  check_speeds(grid, speeds)
+  if limit.is_nan() { fail :bad_limit }
+  seeds = seeds_of(grid, speeds, sources)
+  Arrivals { front: marching.spread(grid, speeds, seeds, limit) }
+}
+
+// Returns when the front reached the cell's center, or none if the cell is unreached.
+pub fn Arrivals.time(self, cell: Cell) -> F64? { @front.time(try @front.grid.index(cell)) }
+
+// Lists every cell's time, row by row.
+pub fn Arrivals.times(self) -> List<F64?> {
+  List.filled_by(@front.grid.cell_count, index => @front.time(index))
+}
+
+// Lists the cells that were reached, in the order that they were settled.
+pub fn Arrivals.order(self) -> List<Cell> { @front.order.map(index => @front.grid.cell(index)) }
+
+fn check_speeds(grid: Grid, speeds: [F64]) fails Problem {
+  if speeds.size != grid.cell_count { fail :wrong_count(grid.cell_count, speeds.size) }
+  if speeds.find_where(speed => not (speed >= 0.0 and speed.is_finite())) is some(index) {
+    fail :bad_speed(grid.cell(index))
+  }
+}
+
+fn seeds_of(grid: Grid, speeds: [F64], sources: [Source]) -> List<Seed> fails Problem {
+  var seeds = List<Seed>()
+  for position, source in sources {
+    index = grid.index(source.cell) else fail :source_off_grid(position)
+    if speeds[index] == 0.0 { fail :source_blocked(position) }
+    if not source.start.is_finite() { fail :bad_start(position) }
+    seeds.push(Seed { index, time: source.start })
+  }
+
+  seeds
+}

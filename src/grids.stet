@@ -6,6 +6,10 @@ pub data Cell { column: Int, row: Int }
 
 pub fn Cell.new(column: Int, row: Int) -> Cell { Cell { column, row } }
 
+pub Cell is Shown {
+  fn text(self) -> Text { "column {@column}, row {@row}" }
+}
+
 // A rectangle of cells, each `dx` wide and `dy` high. A list with a value for each cell holds them
 // row by row.
 pub type Grid {
