@@ -1,0 +1,31 @@
+// Times the package on a square grid. The argument is the number of cells on a side.
+
+import fronts { Cell, Grid, Source }
+import random
+
+fn main() -> u8 {
+  [argument] = Env.args() else return usage()
+  side = argument.to_int() else return usage()
+  grid = Grid(side, side)
+  var rng = random.new(1)
+  time_march("even ground", grid, grid.map(_ => 1.0))
+  time_march("rough ground", grid, grid.map(_ => 0.1 + rng.float()))
+  0
+}
+
+fn usage() -> u8 {
+  Log.line("usage: bench SIDE")
+  2
+}
+
+fn time_march(name: Str, grid: Grid, speeds: [F64]) {
+  sources = [
+    Source { cell: Cell(grid.columns / 2, grid.rows / 2) },
+    Source { cell: Cell(grid.columns / 5, grid.rows / 3) },
+  ]
+
+  start = Clock.monotonic()
+  arrivals = fronts.march(grid, speeds, sources)
+  elapsed = Clock.monotonic() - start
+  Console.print("{name}: {arrivals.order().size} cells in {elapsed}")
+}
