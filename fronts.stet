@@ -3,6 +3,7 @@
 pub module
 
 import ./src/grids
+import ./src/labeling
 import ./src/marching { Front, Seed }
 import ./src/problems
 
@@ -10,12 +11,13 @@ pub type Cell = grids.Cell
 pub type Grid = grids.Grid
 pub type Problem = problems.Problem
 
-// A front leaves the center of `cell` at the time `start`.
-pub data Source { cell: Cell, start: F64 = 0.0 }
+// A front leaves the center of `cell` at the time `start`. Sources may share a label, as the cells
+// of one shoreline would.
+pub data Source { cell: Cell, label: Int = 0, start: F64 = 0.0 }
 
 // What a march found. A cell that wasn't settled is unreached: it has zero speed, is cut off from
 // every source, lies past the time limit or is off the grid.
-pub type Arrivals { front: Front }
+pub type Arrivals { front: Front, owners: List<Int> }
 
 // Spreads a front from the sources, and settles every cell that it reaches at or before `limit`.
 // `speeds` has a speed for each cell, row by row, and the front never enters one where it's zero.
@@ -24,7 +26,9 @@ pub fn march(grid: Grid, speeds: [F64], sources: [Source], limit: F64 = F64.infi
   check_speeds(grid, speeds)
   if limit.is_nan() { fail :bad_limit }
   seeds = seeds_of(grid, speeds, sources)
-  Arrivals { front: marching.spread(grid, speeds, seeds, limit) }
+  front = marching.spread(grid, speeds, seeds, limit)
+  owners = labeling.owners(front, seeds, sources.map(source => source.label))
+  Arrivals { front, owners }
 }
 
 // Returns when the front reached the cell's center, or none if the cell is unreached.
@@ -33,6 +37,18 @@ pub fn Arrivals.time(self, cell: Cell) -> F64? { @front.time(try @front.grid.ind
 // Lists every cell's time, row by row.
 pub fn Arrivals.times(self) -> List<F64?> {
   List.filled_by(@front.grid.cell_count, index => @front.time(index))
+}
+
+// Returns the label of the source that claims the cell, or none if the cell is unreached.
+pub fn Arrivals.label(self, cell: Cell) -> Int? { @label_at(try @front.grid.index(cell)) }
+
+// Lists every cell's label, row by row.
+pub fn Arrivals.labels(self) -> List<Int?> {
+  List.filled_by(@front.grid.cell_count, index => @label_at(index))
+}
+
+fn Arrivals.label_at(self, index: Size) -> Int? {
+  if @front.is_settled(index) { @owners[index] } else { none }
 }
 
 // Lists the cells that were reached, in the order that they were settled.

@@ -20,8 +20,8 @@ fn usage() -> u8 {
 
 fn time_march(name: Str, grid: Grid, speeds: [F64]) {
   sources = [
-    Source { cell: Cell(grid.columns / 2, grid.rows / 2) },
-    Source { cell: Cell(grid.columns / 5, grid.rows / 3) },
+    Source { cell: Cell(grid.columns / 2, grid.rows / 2), label: 1 },
+    Source { cell: Cell(grid.columns / 5, grid.rows / 3), label: 2 },
   ]
 
   start = Clock.monotonic()

@@ -31,7 +31,10 @@ test "a limit changes nothing that's settled" (seed: u32, numbers: Numbers, pick
   partial = scene.march(limit)
   expect partial.order() == order.filter(cell => full.time(cell) is some(time) and time <= limit)
   expect partial.times().count(time => time is not none) == partial.order().size
-  for cell in partial.order() { expect partial.time(cell)?.bits() == full.time(cell)?.bits() }
+  for cell in partial.order() {
+    expect partial.time(cell)?.bits() == full.time(cell)?.bits()
+    expect partial.label(cell) == full.label(cell)
+  }
 }
 
 test "times match those found by sweeping until nothing changes" (seed: u32) {

@@ -31,7 +31,10 @@ pub fn Scene.new(seed: u32, numbers: Numbers) -> Scene {
   for _ in 0..rng.between(1, 6) {
     index = rng.below(grid.cell_count)
     start = F64(rng.between(-1, 1)) * numbers.draw(edit rng)
-    if speeds[index] > 0.0 { sources.push(Source { cell: grid.cell(index), start }) }
+    label = rng.below(4)
+    if speeds[index] > 0.0 {
+      sources.push(Source { cell: grid.cell(index), label, start })
+    }
   }
 
   Scene { grid, speeds, sources }

@@ -1,0 +1,85 @@
+import fronts { Cell, Grid, Source, march }
+import random
+import ./scenes { Numbers, Scene }
+
+test "a head start moves the border, and an unreached cell has no label" {
+  sources = [
+    Source { cell: Cell(0, 0), label: 7 },
+    Source { cell: Cell(5, 0), label: -1, start: 2.0 },
+  ]
+  arrivals = march(Grid(8, 1), [1.0, 1.0, 1.0, 1.0, 1.0, 1.0, 0.0, 1.0], sources)
+  expect arrivals.labels() == [7, 7, 7, 7, -1, -1, none, none]
+  expect arrivals.label(Cell(-1, 0)) is none
+}
+
+test "a source keeps its own cell unless the front gets there before it starts" {
+  (start, label) = each((1.0, 2), (1.01, 1))
+  sources = [Source { cell: Cell(0, 0), label: 1 }, Source { cell: Cell(1, 0), label: 2, start }]
+  expect march(Grid(3, 1), [1.0; 3], sources).labels() == [1, label, label]
+}
+
+test "of the sources in one cell, the earliest wins, and then the first" {
+  sources = [(1, 5.0), (2, 3.0), (3, 3.0)].map(((label, start)) => {
+    Source { cell: Cell(0, 0), label, start }
+  })
+
+  expect march(Grid(2, 1), [1.0; 2], sources).labels() == [2, 2]
+}
+
+test "labels don't change times" (seed: u32, numbers: Numbers) {
+  scene = Scene(seed, numbers)
+  unlabeled = Scene { ..scene, sources: scene.sources.map(source => Source { ..source, label: 0 }) }
+  expect scene.march().times() == unlabeled.march().times()
+}
+
+test "a slanted border doesn't snap to the grid" {
+  // Both fronts run mostly along the rows, and their border gains a row in every three columns.
+  grid = Grid(300, 130)
+  sources = [Source { cell: Cell(10, 0), label: 1 }, Source { cell: Cell(0, 30), label: 2 }]
+  arrivals = march(grid, grid.map(_ => 1.0), sources)
+  for column in 5..300 by 3 {
+    border = 15 + (column - 5) / 3
+    expect arrivals.label(Cell(column, border - 3)) == 1
+    expect arrivals.label(Cell(column, border + 3)) == 2
+  }
+}
+
+test "on open ground, a cell's source is nearly the first to arrive" (seed: u32) {
+  var rng = random.new(seed)
+  grid = Grid(50, 50, 1.0, each(1.0, 0.4))
+  sources = List.filled_by(5, label => {
+    Source { cell: grid.cell(rng.below(grid.cell_count)), label, start: 5.0 * rng.float() }
+  })
+
+  // A border compares two fronts, and on a grid of this size each one's time is off by up to 1.25.
+  expect worst_lateness(grid, sources) <= 2.5
+}
+
+test "a label gains nothing from a close contest between two others" {
+  sources = [
+    Source { cell: Cell(26, 2), label: 0, start: 1.68 },
+    Source { cell: Cell(28, 4), label: 1, start: 4.49 },
+    Source { cell: Cell(13, 23), label: 2, start: 3.85 },
+  ]
+
+  expect worst_lateness(Grid(50, 50), sources) <= 1.25
+}
+
+// Returns the most that any cell's source is behind the first to arrive, by exact geometry. Each
+// source's label has to be its position.
+fn worst_lateness(grid: Grid, sources: [Source]) -> F64 {
+  var worst = 0.0
+  for index, label in march(grid, grid.map(_ => 1.0), sources).labels() {
+    cell = grid.cell(index)
+    claimed = exact_time(grid, sources[label else panic("open ground is all reached")], cell)
+    for other in sources { worst = max(worst, claimed - exact_time(grid, other, cell)) }
+  }
+
+  worst
+}
+
+fn exact_time(grid: Grid, source: Source, cell: Cell) -> F64 {
+  x = F64(cell.column - source.cell.column) * grid.dx
+  y = F64(cell.row - source.cell.row) * grid.dy
+  source.start + x.hypot(y)
+}
