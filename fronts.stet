@@ -6,10 +6,12 @@ import ./src/grids
 import ./src/labeling
 import ./src/marching { Front, Seed }
 import ./src/problems
+import ./src/routing
 
 pub type Cell = grids.Cell
 pub type Grid = grids.Grid
 pub type Problem = problems.Problem
+pub type Waypoint = routing.Waypoint
 
 // A front leaves the center of `cell` at the time `start`. Sources may share a label, as the cells
 // of one shoreline would.
@@ -53,6 +55,13 @@ fn Arrivals.label_at(self, index: Size) -> Int? {
 
 // Lists the cells that were reached, in the order that they were settled.
 pub fn Arrivals.order(self) -> List<Cell> { @front.order.map(index => @front.grid.cell(index)) }
+
+// Traces a route downhill from the cell's center to the center of a source with the cell's label,
+// with a waypoint in each cell that it crosses. Returns none if the cell is unreached.
+pub fn Arrivals.route(self, cell: Cell) -> List<Waypoint>? {
+  index = try @front.grid.index(cell)
+  if @front.is_settled(index) { routing.route(@front, @owners, index) } else { none }
+}
 
 fn check_speeds(grid: Grid, speeds: [F64]) fails Problem {
   if speeds.size != grid.cell_count { fail :wrong_count(grid.cell_count, speeds.size) }

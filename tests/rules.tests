@@ -34,6 +34,7 @@ test "a limit changes nothing that's settled" (seed: u32, numbers: Numbers, pick
   for cell in partial.order() {
     expect partial.time(cell)?.bits() == full.time(cell)?.bits()
     expect partial.label(cell) == full.label(cell)
+    expect partial.route(cell) == full.route(cell)
   }
 }
 

@@ -1,0 +1,91 @@
+import fronts { Cell, Grid, Source, Waypoint, march }
+import ./scenes { Numbers, Scene, neighbors }
+
+test "a route runs from a cell's center to its source's" {
+  arrivals = march(Grid(5, 1, dx: 2.0), [1.0, 1.0, 1.0, 0.0, 1.0], [Source { cell: Cell(0, 0) }])
+  expect arrivals.route(Cell(2, 0))?.map(point => (point.x, point.y))
+    == [(4.0, 0.0), (2.0, 0.0), (0.0, 0.0)]
+  expect arrivals.route(Cell(0, 0)) == [Waypoint { cell: Cell(0, 0), x: 0.0, y: 0.0 }]
+  expect arrivals.route(Cell(each(3..6), 0)) is none
+}
+
+test "a route goes downhill through open cells to its own source" (seed: u32, numbers: Numbers) {
+  scene = Scene(seed, numbers)
+  arrivals = scene.march()
+  for cell in arrivals.order() {
+    route = arrivals.route(cell) else panic("a settled cell has a route")
+    expect route[0].cell == cell
+    for point in route {
+      expect scene.is_open(point.cell) and arrivals.label(point.cell) == arrivals.label(cell)
+      expect (point.x / scene.grid.dx - F64(point.cell.column)).abs() < 0.5
+      expect (point.y / scene.grid.dy - F64(point.cell.row)).abs() < 0.5
+    }
+
+    // Cells that share a side make a rectangle, so a line between their waypoints stays in them.
+    times = route.map(point => arrivals.time(point.cell) else panic("it's settled"))
+    for at in 1..route.size {
+      expect neighbors(route[at - 1].cell).has(route[at].cell) and times[at] <= times[at - 1]
+    }
+
+    label = arrivals.label(cell) else panic("a settled cell has a label")
+    last = route.size - 1
+    expect scene.sources.has(Source { cell: route[last].cell, label, start: times[last] })
+  }
+}
+
+test "on open ground, a route is nearly straight at any angle" {
+  grid = Grid(121, 121, 1.0, each(1.0, 0.5))
+  arrivals = march(grid, grid.map(_ => 1.0), [Source { cell: Cell(60, 60) }])
+  for along in 0..=120 by 5 {
+    for cell in [Cell(along, 0), Cell(along, 120), Cell(0, along), Cell(120, along)] {
+      route = arrivals.route(cell) else panic("open ground is all reached")
+
+      // A route in eight directions is up to 8% too long, and turns by 45 degrees at a time.
+      expect length(route) <= 1.01 * distance(route[0], route[route.size - 1])
+      expect sharpest_turn(route) <= 20.0
+    }
+  }
+}
+
+test "a route bends around the end of a wall" {
+  grid = Grid(101, 61)
+  speeds = grid.map(cell => if cell.column == 50 and cell.row < 40 { 0.0 } else { 1.0 })
+  arrivals = march(grid, speeds, [Source { cell: Cell(0, 0) }])
+  route = arrivals.route(Cell(100, 0)) else panic("there's a way around")
+  taut = 2.0 * (49.5).hypot(39.5) + 1.0
+  expect taut <= length(route) <= 1.02 * taut
+}
+
+test "a route refracts by Snell's law" {
+  // The sines are 3/5 on the slow side and 4/5 on the fast side if it crosses at row 45.
+  grid = Grid(121, 126)
+  speeds = grid.map(cell => if cell.column <= 60 { 3.0 } else { 4.0 })
+  arrivals = march(grid, speeds, [Source { cell: Cell(0, 0) }])
+  route = arrivals.route(Cell(120, 125)) else panic("open ground is all reached")
+  expect route.first_where(point => point.cell.column == 60) is some(bend)
+    and (bend.y - 45.0).abs() <= 1.0
+
+  // The exact time is 75 / 3 + 100 / 4, and a march over this range is up to two steps late.
+  expect arrivals.time(Cell(120, 125)) is some(time) and 50.0 <= time <= 50.0 + 2.0 / 3.0
+}
+
+fn distance(a: Waypoint, b: Waypoint) -> F64 { (a.x - b.x).hypot(a.y - b.y) }
+
+fn length(route: [Waypoint]) -> F64 {
+  var total = 0.0
+  for at in 1..route.size { total += distance(route[at - 1], route[at]) }
+  total
+}
+
+// Returns the largest change of heading at any waypoint, in degrees.
+fn sharpest_turn(route: [Waypoint]) -> F64 {
+  var sharpest = 0.0
+  for at in 2..route.size {
+    (a, b, c) = (route[at - 2], route[at - 1], route[at])
+    cross = (b.x - a.x) * (c.y - b.y) - (b.y - a.y) * (c.x - b.x)
+    dot = (b.x - a.x) * (c.x - b.x) + (b.y - a.y) * (c.y - b.y)
+    sharpest = max(sharpest, cross.atan2(dot).abs().to_degrees())
+  }
+
+  sharpest
+}
