@@ -5,6 +5,7 @@ pub module
 import ./src/grids
 import ./src/labeling
 import ./src/marching { Front, Seed }
+import ./src/outlines
 import ./src/problems
 import ./src/routing
 
@@ -61,6 +62,21 @@ pub fn Arrivals.order(self) -> List<Cell> { @front.order.map(index => @front.gri
 pub fn Arrivals.route(self, cell: Cell) -> List<Waypoint>? {
   index = try @front.grid.index(cell)
   if @front.is_settled(index) { routing.route(@front, @owners, index) } else { none }
+}
+
+// Lists the distance from each cell's center to a shape's outline, negative inside the shape.
+// `levels` has a number for each cell, row by row, that's negative inside and positive outside. The
+// outline is where they cross zero, so -1 and 1 put it halfway between two cells. A distance is
+// infinite, with its sign, if it's over `limit` or there's no outline.
+pub fn signed_distances(grid: Grid, levels: [F64], limit: F64 = F64.infinity()) -> List<F64>
+    fails Problem {
+  if levels.size != grid.cell_count { fail :wrong_count(grid.cell_count, levels.size) }
+  if levels.find_where(level => not level.is_finite()) is some(index) {
+    fail :bad_level(grid.cell(index))
+  }
+
+  if limit.is_nan() { fail :bad_limit }
+  outlines.signed_distances(grid, levels, limit)
 }
 
 fn check_speeds(grid: Grid, speeds: [F64]) fails Problem {

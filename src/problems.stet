@@ -6,6 +6,7 @@ pub type Problem =
   | bad_spacing
   | wrong_count(expected: Size, given: Size)
   | bad_speed(Cell)
+  | bad_level(Cell)
   | source_off_grid(Size)
   | source_blocked(Size)
   | bad_start(Size)
@@ -19,6 +20,7 @@ pub Problem is Shown {
       :bad_spacing => "a grid's spacings must be positive, and its sides finite"
       :wrong_count(expected, given) => "expected {expected} values, one for each cell, not {given}"
       :bad_speed(cell) => "the speed at {cell} is negative or isn't finite"
+      :bad_level(cell) => "the level at {cell} isn't finite"
       :source_off_grid(position) => "source {position} is off the grid"
       :source_blocked(position) => "source {position} is on a cell with zero speed"
       :bad_start(position) => "the start time of source {position} isn't finite"

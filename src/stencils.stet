@@ -18,15 +18,20 @@ pub type Stencil { along: F64, across: F64, altitude: F64, along_cosine: F64, ac
 pub data Crossing { delay: F64, weight: F64 }
 
 pub fn Stencil.new(along: F64, across: F64) -> Stencil {
-  shorter = min(along, across)
-  altitude = shorter / (shorter / max(along, across)).hypot(1.0)
+  height = altitude(along, across)
   Stencil {
     along,
     across,
-    altitude,
-    along_cosine: altitude / along,
-    across_cosine: altitude / across,
+    altitude: height,
+    along_cosine: height / along,
+    across_cosine: height / across,
   }
+}
+
+// Returns the distance to a line that crosses the axes `a` and `b` away. One may be infinite.
+pub fn altitude(a: F64, b: F64) -> F64 {
+  shorter = min(a, b)
+  if shorter == 0.0 { 0.0 } else { shorter / (shorter / max(a, b)).hypot(1.0) }
 }
 
 // Returns the delay of a front that comes directly from the neighbor that has just been settled.
