@@ -19,6 +19,7 @@ pub type Grid {
   pub readonly dx: F64,
   pub readonly dy: F64,
 } where cell_count == columns * rows
+  claim @dx > 0.0 and @dx.is_finite() and @dy > 0.0 and @dy.is_finite()
 
 pub fn Grid.new(columns: Int, rows: Int, dx: F64 = 1.0, dy: F64 = 1.0) -> Grid fails Problem {
   width = Size.of(columns) else fail :bad_size
