@@ -26,6 +26,29 @@ pub type Arrivals { front: Front, owners: List<Int> }
 // `speeds` has a speed for each cell, row by row, and the front never enters one where it's zero.
 pub fn march(grid: Grid, speeds: [F64], sources: [Source], limit: F64 = F64.infinity()) -> Arrivals
     fails Problem {
+  // Cells are settled once each, in nondecreasing time.
+  claim if succeeds and result.order() returns order {
+    every cell: Cell { order.has(cell) == (result.time(cell) is not none) }
+  }
+
+  claim if succeeds {
+    every at, later in result.order() {
+      every earlier in result.order()[..at] {
+        earlier != later
+          and result.time(earlier) is some(a)
+          and result.time(later) is some(b)
+          and a <= b
+      }
+    }
+  }
+
+  // The front never enters a cell with zero speed.
+  claim if succeeds {
+    every index, time in result.times() {
+      if speeds[index] == 0.0 { time is none }
+    }
+  }
+
   check_speeds(grid, speeds)
   if limit.is_nan() { fail :bad_limit }
   seeds = seeds_of(grid, speeds, sources)

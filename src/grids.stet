@@ -37,7 +37,7 @@ fn is_spacing(spacing: F64, count: Size) -> Bool {
 
 // Returns the cell's position in a list of the grid's values, or none if it's off the grid.
 pub fn Grid.index(self, cell: Cell) -> Size? {
-  claim if result is some(index) { index < @cell_count }
+  claim if result is some(index) { index < @cell_count and @cell(index) == cell }
 
   if not (0 <= cell.column < @columns and 0 <= cell.row < @rows) { return none }
   cell.row * @columns + cell.column
@@ -46,6 +46,8 @@ pub fn Grid.index(self, cell: Cell) -> Size? {
 // Returns the cell at a position in a list of the grid's values.
 pub fn Grid.cell(self, index: Size) -> Cell {
   require index < @cell_count
+  claim 0 <= result.column < @columns and 0 <= result.row < @rows
+  claim result.row * @columns + result.column == index
 
   Cell(index % @columns, index / @columns)
 }

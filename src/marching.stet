@@ -1,11 +1,13 @@
 // Fast marching, which settles cells in order of arrival.
 
+part marching_rules
+
 import ./grids { Grid }
 import ./problems { Problem }
 import ./stencils { Stencil }
 
 // A cell where the front starts, and when.
-pub data Seed { index: Size, time: F64 }
+pub data Seed { index: Size, time: F64 } where time.is_finite()
 
 // An offset along one axis, to a neighbor or to none.
 pub type Step = i8 where -1 <= it <= 1
@@ -33,12 +35,24 @@ pub type Front {
 // Settles every cell that the front reaches at or before `limit`.
 pub fn spread(grid: Grid, speeds: [F64], seeds: [Seed], limit: F64) -> Front fails Problem {
   require speeds.size == grid.cell_count
+  proved require are_speeds(speeds)
+  proved require every seed in seeds { is_seed(seed, speeds) }
+  claim if succeeds { identical(result.grid, grid) }
+  claim if succeeds { result.settles_in_order() and result.avoids_walls(speeds) }
 
   var front = Front { grid, order: [], slots: List.filled(grid.cell_count, Slot {}), queue: Heap() }
-  for seed in seeds { front.offer(seed.index, seed.time, Upwind {}) }
+  for seed in seeds {
+    invariant identical(front.grid, grid) and front.order.is_empty()
+    invariant front.is_sound(speeds) and front.has_entries()
+
+    front.offer(seed.index, seed.time, Upwind {})
+  }
 
   stencils = Stencils { x: Stencil(grid.dx, grid.dy), y: Stencil(grid.dy, grid.dx) }
   while front.queue.pop(is_earlier) is some(entry) {
+    invariant identical(front.grid, grid)
+    invariant front.is_sound(speeds) and front.has_entries()
+
     if front.is_settled(entry.index) { continue }
 
     // Nothing else may read the limit, so that a run that stops is just the start of a full one.
@@ -73,6 +87,13 @@ fn Line.new(is_row: Bool, stride: Size, position: Int, length: Size) -> Line {
 
 // Makes a cell's time final, and carries the front on to its neighbors.
 fn Front.settle(edit self, index: Size, speeds: [F64], stencils: Stencils) {
+  proved require are_speeds(speeds) and @is_sound(speeds) and @has_entries_except(index)
+  proved require index < @slots.size
+    and @slots[index].stage is :queued
+    and @slots[index].time.is_finite()
+  proved require @is_waiting_for(@slots[index].time)
+  claim identical(@grid, old @grid) and @is_sound(speeds) and @has_entries()
+
   @slots[index].stage = :settled
   @order.push(index)
 
@@ -101,6 +122,10 @@ inline fn Front.enter(
   stencil: Stencil,
   across: Line,
 ) {
+  proved require are_speeds(speeds) and @is_sound(speeds) and @has_entries()
+  proved require now.is_finite() and @has_reached(now)
+  claim @keeps_settled(old self) and @is_sound(speeds) and @has_entries()
+
   speed = speeds[index]
   if speed == 0.0 or @is_settled(index) { return }
 
@@ -133,6 +158,14 @@ fn Front.earlier_side(self, index: Size, line: Line) -> Step {
 
 // Queues a cell that isn't settled, unless it's already due as early.
 fn Front.offer(edit self, index: Size, time: F64, upwind: Upwind) {
+  proved require @is_ordered() and @has_entries() and @has_reached(time) and not time.is_nan()
+  proved require index < @slots.size and not @is_settled(index)
+  claim @keeps_settled(old self) and @is_ordered() and @has_entries()
+  claim @slots[index].stage is :queued
+  claim every other in 0..@slots.size {
+    other == index or identical(@slots[other], (old @slots)[other])
+  }
+
   if @slots[index].stage is :untouched or time < @slots[index].time {
     @slots[index] = Slot { stage: :queued, time, upwind }
     @queue.push(Entry { time, index }, is_earlier)

@@ -1,0 +1,81 @@
+// The terms that the claims about a march are written in.
+
+part of marching
+
+pub spec fn are_speeds(speeds: [F64]) -> Bool {
+  every speed in speeds { speed >= 0.0 and speed.is_finite() }
+}
+
+pub spec fn is_seed(seed: Seed, speeds: [F64]) -> Bool {
+  seed.index < speeds.size and speeds[seed.index] > 0.0
+}
+
+// `order` has each settled cell once, and no others, in nondecreasing time.
+pub spec fn Front.settles_in_order(self) -> Bool {
+  (every index in @order { index < @slots.size and @is_settled(index) })
+    and (every index in 0..@slots.size {
+      if @is_settled(index) { @order.has(index) }
+    })
+    and every later in 0..@order.size {
+      every earlier in 0..later {
+        @order[earlier] != @order[later]
+          and @slots[@order[earlier]].time <= @slots[@order[later]].time
+      }
+    }
+}
+
+pub spec fn Front.avoids_walls(self, speeds: [F64]) -> Bool {
+  speeds.size == @slots.size
+    and every index, slot in @slots { slot.stage is :untouched or speeds[index] > 0.0 }
+}
+
+// No settled cell is later than `time`.
+spec fn Front.has_reached(self, time: F64) -> Bool {
+  every slot in @slots {
+    if slot.stage is :settled { slot.time <= time }
+  }
+}
+
+// No queued cell is earlier than `time`.
+spec fn Front.is_waiting_for(self, time: F64) -> Bool {
+  every slot in @slots {
+    if slot.stage is :queued { time <= slot.time }
+  }
+}
+
+// The cells have been in order so far, and the queue holds nothing that could spoil that.
+spec fn Front.is_ordered(self) -> Bool {
+  @settles_in_order()
+    and is_heap(@queue.items(), is_earlier)
+    and (every slot in @slots {
+      if slot.stage is :queued { @has_reached(slot.time) }
+    })
+    and every entry in @queue.items() {
+      entry.index < @slots.size
+        and @slots[entry.index].stage is not :untouched
+        and @slots[entry.index].time <= entry.time
+    }
+}
+
+spec fn Front.is_sound(self, speeds: [F64]) -> Bool { @is_ordered() and @avoids_walls(speeds) }
+
+// Each queued cell has an entry for its best time.
+spec fn Front.has_entries(self) -> Bool { @has_entries_except(-1) }
+
+spec fn Front.has_entries_except(self, popped: Int) -> Bool {
+  every index, slot in @slots {
+    if slot.stage is :queued and index != popped {
+      any entry in @queue.items() { entry.index == index and entry.time == slot.time }
+    }
+  }
+}
+
+spec fn Front.keeps_settled(self, before: Front) -> Bool {
+  identical(@grid, before.grid)
+    and @order == before.order
+    and @slots.size == before.slots.size
+    and every index, slot in @slots {
+      identical(slot, before.slots[index])
+        or (slot.stage is :queued and not before.is_settled(index))
+    }
+}
