@@ -49,6 +49,37 @@ pub fn march(grid: Grid, speeds: [F64], sources: [Source], limit: F64 = F64.infi
     }
   }
 
+  // It never jumps, so a cell that's cut off from every source is unreached.
+  claim if succeeds and result.order() returns order {
+    every at, cell in order {
+      (any source in sources { source.cell == cell })
+        or any earlier in order[..at] { earlier.is_beside(cell) }
+    }
+  }
+
+  // With no limit, it reaches every source, and every open cell beside one that it reaches.
+  claim if succeeds and limit == F64.infinity() {
+    every source in sources { result.time(source.cell) is not none }
+  }
+
+  claim if succeeds and limit == F64.infinity() {
+    every from: Cell {
+      every to: Cell {
+        if from.is_beside(to) and grid.index(to) is some(index) and speeds[index] > 0.0 {
+          result.time(from) is none or result.time(to) is not none
+        }
+      }
+    }
+  }
+
+  prove every a in 0..grid.cell_count {
+    every b in 0..grid.cell_count {
+      grid.are_neighbors(a, b) == grid.cell(a).is_beside(grid.cell(b))
+    }
+  } by {
+    grids.neighbors_are_beside(grid, a, b)
+  }
+
   check_speeds(grid, speeds)
   if limit.is_nan() { fail :bad_limit }
   seeds = seeds_of(grid, speeds, sources)
@@ -110,8 +141,12 @@ fn check_speeds(grid: Grid, speeds: [F64]) fails Problem {
 }
 
 fn seeds_of(grid: Grid, speeds: [F64], sources: [Source]) -> List<Seed> fails Problem {
+  claim if succeeds { are_seeds_of(result, grid, speeds, sources) }
+
   var seeds = List<Seed>()
   for position, source in sources {
+    invariant are_seeds_of(seeds, grid, speeds, sources[..position])
+
     index = grid.index(source.cell) else fail :source_off_grid(position)
     if speeds[index] == 0.0 { fail :source_blocked(position) }
     if not source.start.is_finite() { fail :bad_start(position) }
@@ -119,4 +154,10 @@ fn seeds_of(grid: Grid, speeds: [F64], sources: [Source]) -> List<Seed> fails Pr
   }
 
   seeds
+}
+
+spec fn are_seeds_of(seeds: [Seed], grid: Grid, speeds: [F64], sources: [Source]) -> Bool {
+  seeds.size == sources.size and every at, seed in seeds {
+    marching.is_seed(seed, speeds) and grid.index(sources[at].cell) == seed.index
+  }
 }

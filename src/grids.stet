@@ -10,6 +10,12 @@ pub Cell is Shown {
   fn text(self) -> Text { "column {@column}, row {@row}" }
 }
 
+// Neighbors share a side.
+pub spec fn Cell.is_beside(self, other: Cell) -> Bool {
+  (@row == other.row and (@column == other.column - 1 or @column == other.column + 1))
+    or (@column == other.column and (@row == other.row - 1 or @row == other.row + 1))
+}
+
 // A rectangle of cells, each `dx` wide and `dy` high. A list with a value for each cell holds them
 // row by row.
 pub type Grid {
@@ -55,4 +61,19 @@ pub fn Grid.cell(self, index: Size) -> Cell {
 // Lists a value for each cell, row by row.
 pub fn Grid.map<T: Owned>(self, value_of: fn(Cell) -> T) -> List<T> {
   List.filled_by(@cell_count, index => value_of(@cell(index)))
+}
+
+// This is `Cell.is_beside`, for positions in a list.
+pub spec fn Grid.are_neighbors(self, a: Int, b: Int) -> Bool {
+  0 <= a < @cell_count
+    and 0 <= b < @cell_count
+    and ((b == a - 1 and a % @columns > 0)
+      or (b == a + 1 and a % @columns < @columns - 1)
+      or b == a - @columns
+      or b == a + @columns)
+}
+
+pub proof fn neighbors_are_beside(grid: Grid, a: Size, b: Size) {
+  require a < grid.cell_count and b < grid.cell_count
+  claim grid.are_neighbors(a, b) == grid.cell(a).is_beside(grid.cell(b))
 }

@@ -39,11 +39,16 @@ pub fn spread(grid: Grid, speeds: [F64], seeds: [Seed], limit: F64) -> Front fai
   proved require every seed in seeds { is_seed(seed, speeds) }
   claim if succeeds { identical(result.grid, grid) }
   claim if succeeds { result.settles_in_order() and result.avoids_walls(speeds) }
+  claim if succeeds { result.grows_from(seeds) }
+  claim if succeeds and limit == F64.infinity() {
+    result.has_touched(seeds) and result.has_spread(speeds) and result.is_finished()
+  }
 
   var front = Front { grid, order: [], slots: List.filled(grid.cell_count, Slot {}), queue: Heap() }
-  for seed in seeds {
+  for position, seed in seeds {
     invariant identical(front.grid, grid) and front.order.is_empty()
     invariant front.is_sound(speeds) and front.has_entries()
+    invariant front.grows_from(seeds) and front.has_touched(seeds[..position])
 
     front.offer(seed.index, seed.time, Upwind {})
   }
@@ -52,6 +57,7 @@ pub fn spread(grid: Grid, speeds: [F64], seeds: [Seed], limit: F64) -> Front fai
   while front.queue.pop(is_earlier) is some(entry) {
     invariant identical(front.grid, grid)
     invariant front.is_sound(speeds) and front.has_entries()
+    invariant front.grows_from(seeds) and front.has_touched(seeds) and front.has_spread(speeds)
 
     if front.is_settled(entry.index) { continue }
 
@@ -93,6 +99,14 @@ fn Front.settle(edit self, index: Size, speeds: [F64], stencils: Stencils) {
     and @slots[index].time.is_finite()
   proved require @is_waiting_for(@slots[index].time)
   claim identical(@grid, old @grid) and @is_sound(speeds) and @has_entries()
+  claim @order == old @order + [index]
+
+  // It touches the cell's open neighbors, and nothing else.
+  claim every other in 0..@slots.size {
+    @is_touched(other)
+      == ((old self).is_touched(other)
+        or (@grid.are_neighbors(index, other) and speeds[other] > 0.0))
+  }
 
   @slots[index].stage = :settled
   @order.push(index)
@@ -125,6 +139,9 @@ inline fn Front.enter(
   proved require are_speeds(speeds) and @is_sound(speeds) and @has_entries()
   proved require now.is_finite() and @has_reached(now)
   claim @keeps_settled(old self) and @is_sound(speeds) and @has_entries()
+  claim every other in 0..@slots.size {
+    @is_touched(other) == ((old self).is_touched(other) or (other == index and speeds[other] > 0.0))
+  }
 
   speed = speeds[index]
   if speed == 0.0 or @is_settled(index) { return }

@@ -7,7 +7,7 @@ pub spec fn are_speeds(speeds: [F64]) -> Bool {
 }
 
 pub spec fn is_seed(seed: Seed, speeds: [F64]) -> Bool {
-  seed.index < speeds.size and speeds[seed.index] > 0.0
+  seed.index < speeds.size and speeds[seed.index] != 0.0
 }
 
 // `order` has each settled cell once, and no others, in nondecreasing time.
@@ -78,4 +78,38 @@ spec fn Front.keeps_settled(self, before: Front) -> Bool {
       identical(slot, before.slots[index])
         or (slot.stage is :queued and not before.is_settled(index))
     }
+}
+
+spec fn Front.is_touched(self, index: Int) -> Bool {
+  0 <= index < @slots.size and @slots[index].stage is not :untouched
+}
+
+pub spec fn Front.has_touched(self, seeds: [Seed]) -> Bool {
+  every seed in seeds { @is_touched(seed.index) }
+}
+
+// Each settled cell has passed the front on to all of its open neighbors.
+pub spec fn Front.has_spread(self, speeds: [F64]) -> Bool {
+  every index in @order {
+    every other in 0..speeds.size {
+      if @grid.are_neighbors(index, other) and speeds[other] > 0.0 { @is_touched(other) }
+    }
+  }
+}
+
+pub spec fn Front.is_finished(self) -> Bool {
+  every slot in @slots { slot.stage is not :queued }
+}
+
+// The front gets to a cell only by starting there, or from a neighbor that's already settled.
+pub spec fn Front.grows_from(self, seeds: [Seed]) -> Bool {
+  (every at, index in @order { @is_fed(index, seeds, at) }) and every index in 0..@slots.size {
+    if @is_touched(index) { @is_fed(index, seeds, @order.size) }
+  }
+}
+
+// A cell has a seed, or a neighbor among the first `count` that were settled.
+spec fn Front.is_fed(self, index: Int, seeds: [Seed], count: Int) -> Bool {
+  (any seed in seeds { seed.index == index })
+    or any at in 0..min(count, @order.size) { @grid.are_neighbors(@order[at], index) }
 }
