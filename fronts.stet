@@ -2,6 +2,8 @@
 
 pub module
 
+part proved
+
 import ./src/grids
 import ./src/labeling
 import ./src/marching { Front, Seed }

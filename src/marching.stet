@@ -1,6 +1,6 @@
 // Fast marching, which settles cells in order of arrival.
 
-part marching_rules
+part marching_rules, marching_proofs
 
 import ./grids { Grid }
 import ./problems { Problem }
@@ -35,7 +35,7 @@ pub type Front {
 // Settles every cell that the front reaches at or before `limit`.
 pub fn spread(grid: Grid, speeds: [F64], seeds: [Seed], limit: F64) -> Front fails Problem {
   require speeds.size == grid.cell_count
-  proved require are_speeds(speeds)
+  proved require are_speeds(speeds) and not limit.is_nan()
   proved require every seed in seeds { is_seed(seed, speeds) }
   claim if succeeds { identical(result.grid, grid) }
   claim if succeeds { result.settles_in_order() and result.avoids_walls(speeds) }
@@ -44,27 +44,50 @@ pub fn spread(grid: Grid, speeds: [F64], seeds: [Seed], limit: F64) -> Front fai
     result.has_touched(seeds) and result.has_spread(speeds) and result.is_finished()
   }
 
-  var front = Front { grid, order: [], slots: List.filled(grid.cell_count, Slot {}), queue: Heap() }
+  claim if succeeds {
+    identical(run(seeded(grid, speeds, seeds), speeds, Stencils(grid), limit), some(result))
+  }
+
+  claim if succeeds { result.stops_at(limit) }
+  claim terminates
+
+  var front = seeded(grid, speeds, seeds)
+  spec start = front
+  stencils = Stencils(grid)
+  while front.queue.peek() is some(entry) and entry.time <= limit {
+    invariant identical(front.grid, grid) and front.has_reached(limit)
+    invariant front.is_sound(speeds) and front.has_entries()
+    invariant front.floods(seeds, speeds)
+    invariant identical(run(front, speeds, stencils, limit), run(start, speeds, stencils, limit))
+    decreases (front.unsettled_count(), front.queue.size)
+
+    index = entry.index
+    spec before = front
+    prove before.can_advance(speeds) and before.is_due(limit)
+    prove index < grid.cell_count
+    front = front.advanced(speeds, stencils) else fail :overflow(grid.cell(index))
+    prove front.is_sound(speeds) and front.has_entries()
+    prove identical(before.advanced(speeds, stencils), some(front))
+    proof run_steps(before, speeds, stencils, limit)
+  }
+
+  front
+}
+
+fn seeded(grid: Grid, speeds: [F64], seeds: [Seed]) -> Front {
+  proved require speeds.size == grid.cell_count and are_speeds(speeds)
+  proved require every seed in seeds { is_seed(seed, speeds) }
+  claim identical(result.grid, grid) and result.order.is_empty()
+  claim result.is_sound(speeds) and result.has_entries()
+  claim result.grows_from(seeds) and result.has_touched(seeds)
+
+  var front = Front { grid, order: [], slots: List.filled(speeds.size, Slot {}), queue: Heap() }
   for position, seed in seeds {
     invariant identical(front.grid, grid) and front.order.is_empty()
     invariant front.is_sound(speeds) and front.has_entries()
     invariant front.grows_from(seeds) and front.has_touched(seeds[..position])
 
     front.offer(seed.index, seed.time, Upwind {})
-  }
-
-  stencils = Stencils { x: Stencil(grid.dx, grid.dy), y: Stencil(grid.dy, grid.dx) }
-  while front.queue.pop(is_earlier) is some(entry) {
-    invariant identical(front.grid, grid)
-    invariant front.is_sound(speeds) and front.has_entries()
-    invariant front.grows_from(seeds) and front.has_touched(seeds) and front.has_spread(speeds)
-
-    if front.is_settled(entry.index) { continue }
-
-    // Nothing else may read the limit, so that a run that stops is just the start of a full one.
-    if entry.time > limit { break }
-    if not entry.time.is_finite() { fail :overflow(grid.cell(entry.index)) }
-    front.settle(entry.index, speeds, stencils)
   }
 
   front
@@ -84,11 +107,36 @@ fn is_earlier(a: Entry, b: Entry) -> Bool { a.time < b.time }
 // The stencil for a step along each axis.
 type Stencils { x: Stencil, y: Stencil }
 
+fn Stencils.new(grid: Grid) -> Stencils {
+  Stencils { x: Stencil(grid.dx, grid.dy), y: Stencil(grid.dy, grid.dx) }
+}
+
 // A cell's place in its row or column: how far apart neighbors' indexes are, and which it has.
 type Line { is_row: Bool, stride: Size, has_previous: Bool, has_next: Bool }
 
 fn Line.new(is_row: Bool, stride: Size, position: Int, length: Size) -> Line {
   Line { is_row, stride, has_previous: position > 0, has_next: position < length - 1 }
+}
+
+// Takes the earliest entry from the queue, and settles its cell unless a better entry already has.
+// Returns none if that cell's time has overflowed. It isn't told the limit, so that a march that
+// stops is just the start of a full one.
+fn Front.advanced(take self, speeds: [F64], stencils: Stencils) -> Front? {
+  proved require @can_advance(speeds)
+  claim if result is some(next) { next.is_sound(speeds) and next.has_entries() }
+  claim if result is some(next) { next.extends(old self) and next.has_less_left(old self) }
+  claim if result is some(next) {
+    every seeds: List<Seed> {
+      if (old self).floods(seeds, speeds) { next.floods(seeds, speeds) }
+    }
+  }
+
+  if @queue.pop(is_earlier) is some(entry) and not @is_settled(entry.index) {
+    if not entry.time.is_finite() { return none }
+    @settle(entry.index, speeds, stencils)
+  }
+
+  self
 }
 
 // Makes a cell's time final, and carries the front on to its neighbors.
@@ -99,7 +147,8 @@ fn Front.settle(edit self, index: Size, speeds: [F64], stencils: Stencils) {
     and @slots[index].time.is_finite()
   proved require @is_waiting_for(@slots[index].time)
   claim identical(@grid, old @grid) and @is_sound(speeds) and @has_entries()
-  claim @order == old @order + [index]
+  claim @order == old @order + [index] and @extends(old self)
+  claim @slots[index].time == (old @slots)[index].time
 
   // It touches the cell's open neighbors, and nothing else.
   claim every other in 0..@slots.size {

@@ -113,3 +113,48 @@ spec fn Front.is_fed(self, index: Int, seeds: [Seed], count: Int) -> Bool {
   (any seed in seeds { seed.index == index })
     or any at in 0..min(count, @order.size) { @grid.are_neighbors(@order[at], index) }
 }
+
+spec fn Front.floods(self, seeds: [Seed], speeds: [F64]) -> Bool {
+  @has_touched(seeds) and @has_spread(speeds) and @grows_from(seeds)
+}
+
+// Every cell that `before` had settled has the same place in the order, time and upwind neighbors.
+pub spec fn Front.extends(self, before: Front) -> Bool {
+  identical(@grid, before.grid)
+    and before.order.size <= @order.size
+    and (every at, index in before.order { @order[at] == index })
+    and every index, slot in before.slots {
+      if slot.stage is :settled { identical(@slots[index], slot) }
+    }
+}
+
+// The limit falls between the cells that are settled and those that are queued.
+pub spec fn Front.stops_at(self, limit: F64) -> Bool {
+  @has_reached(limit) and every slot in @slots {
+    if slot.stage is :queued { limit < slot.time }
+  }
+}
+
+spec fn Front.unsettled_count(self) -> Int { @slots.count(slot => slot.stage is not :settled) }
+
+spec fn Front.has_less_left(self, before: Front) -> Bool {
+  @unsettled_count() < before.unsettled_count()
+    or (@unsettled_count() == before.unsettled_count() and @queue.size < before.queue.size)
+}
+
+spec fn Front.can_advance(self, speeds: [F64]) -> Bool {
+  are_speeds(speeds) and @is_sound(speeds) and @has_entries() and @queue.size > 0
+}
+
+spec fn Front.is_due(self, limit: F64) -> Bool {
+  @queue.size > 0 and @queue.items()[0].time <= limit
+}
+
+// What's left of a march, as a recursion over the real `advance`, so that two can be compared.
+spec fn run(front: Front, speeds: [F64], stencils: Stencils, limit: F64) -> Front? {
+  decreases (front.unsettled_count(), front.queue.size)
+
+  if not front.is_due(limit) { return front }
+  if not front.can_advance(speeds) { return none }
+  run(try front.advanced(speeds, stencils), speeds, stencils, limit)
+}

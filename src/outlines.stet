@@ -7,7 +7,7 @@ import ./stencils { altitude }
 
 // Returns each cell's distance from where the levels cross zero, with the sign of its level.
 pub fn signed_distances(grid: Grid, levels: [F64], limit: F64) -> List<F64> fails Problem {
-  require levels.size == grid.cell_count
+  require levels.size == grid.cell_count and not limit.is_nan()
 
   // One march serves both sides, since a front that crosses the outline finds a seed there already.
   speeds = List.filled(grid.cell_count, 1.0)
