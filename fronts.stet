@@ -28,6 +28,11 @@ pub type Arrivals { front: Front, owners: List<Int> }
 // `speeds` has a speed for each cell, row by row, and the front never enters one where it's zero.
 pub fn march(grid: Grid, speeds: [F64], sources: [Source], limit: F64 = F64.infinity()) -> Arrivals
     fails Problem {
+  // Good input is only refused if a time overflows, which a finite limit rules out.
+  claim if is_good_input(grid, speeds, sources) and not limit.is_nan() {
+    succeeds or (limit == F64.infinity() and fails :overflow(_))
+  }
+
   // Cells are settled once each, in nondecreasing time.
   claim if succeeds and result.order() returns order {
     every cell: Cell { order.has(cell) == (result.time(cell) is not none) }
@@ -156,6 +161,12 @@ fn seeds_of(grid: Grid, speeds: [F64], sources: [Source]) -> List<Seed> fails Pr
   }
 
   seeds
+}
+
+spec fn is_good_input(grid: Grid, speeds: [F64], sources: [Source]) -> Bool {
+  speeds.size == grid.cell_count and marching.are_speeds(speeds) and every source in sources {
+    source.start.is_finite() and grid.index(source.cell) is some(index) and speeds[index] > 0.0
+  }
 }
 
 spec fn are_seeds_of(seeds: [Seed], grid: Grid, speeds: [F64], sources: [Source]) -> Bool {

@@ -49,6 +49,7 @@ pub fn spread(grid: Grid, speeds: [F64], seeds: [Seed], limit: F64) -> Front fai
   }
 
   claim if succeeds { result.stops_at(limit) }
+  claim succeeds or (limit == F64.infinity() and fails :overflow(_))
   claim terminates
 
   var front = seeded(grid, speeds, seeds)
@@ -123,8 +124,17 @@ fn Line.new(is_row: Bool, stride: Size, position: Int, length: Size) -> Line {
 // stops is just the start of a full one.
 fn Front.advanced(take self, speeds: [F64], stencils: Stencils) -> Front? {
   proved require @can_advance(speeds)
+  claim if result is none { (old self).next_time() == F64.infinity() }
   claim if result is some(next) { next.is_sound(speeds) and next.has_entries() }
   claim if result is some(next) { next.extends(old self) and next.has_less_left(old self) }
+  claim if result is some(next) {
+    every index, slot in next.slots {
+      if slot.stage is :settled {
+        (old self).is_settled(index) or slot.time <= (old self).next_time()
+      }
+    }
+  }
+
   claim if result is some(next) {
     every seeds: List<Seed> {
       if (old self).floods(seeds, speeds) { next.floods(seeds, speeds) }
@@ -224,7 +234,7 @@ fn Front.earlier_side(self, index: Size, line: Line) -> Step {
 
 // Queues a cell that isn't settled, unless it's already due as early.
 fn Front.offer(edit self, index: Size, time: F64, upwind: Upwind) {
-  proved require @is_ordered() and @has_entries() and @has_reached(time) and not time.is_nan()
+  proved require @is_ordered() and @has_entries() and @has_reached(time) and time >= F64.min_value()
   proved require index < @slots.size and not @is_settled(index)
   claim @keeps_settled(old self) and @is_ordered() and @has_entries()
   claim @slots[index].stage is :queued

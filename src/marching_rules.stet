@@ -48,7 +48,7 @@ spec fn Front.is_ordered(self) -> Bool {
   @settles_in_order()
     and is_heap(@queue.items(), is_earlier)
     and (every slot in @slots {
-      if slot.stage is :queued { @has_reached(slot.time) }
+      if slot.stage is :queued { slot.time >= F64.min_value() and @has_reached(slot.time) }
     })
     and every entry in @queue.items() {
       entry.index < @slots.size
@@ -146,9 +146,9 @@ spec fn Front.can_advance(self, speeds: [F64]) -> Bool {
   are_speeds(speeds) and @is_sound(speeds) and @has_entries() and @queue.size > 0
 }
 
-spec fn Front.is_due(self, limit: F64) -> Bool {
-  @queue.size > 0 and @queue.items()[0].time <= limit
-}
+spec fn Front.next_time(self) -> F64 { @queue.items()[0].time }
+
+spec fn Front.is_due(self, limit: F64) -> Bool { @queue.size > 0 and @next_time() <= limit }
 
 // What's left of a march, as a recursion over the real `advance`, so that two can be compared.
 spec fn run(front: Front, speeds: [F64], stencils: Stencils, limit: F64) -> Front? {
