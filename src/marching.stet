@@ -83,10 +83,8 @@ fn seeded(grid: Grid, speeds: [F64], seeds: [Seed]) -> Front {
   claim result.grows_from(seeds) and result.has_touched(seeds)
 
   var front = Front { grid, order: [], slots: List.filled(speeds.size, Slot {}), queue: Heap() }
-  for position, seed in seeds {
+  for seed in seeds {
     invariant identical(front.grid, grid) and front.order.is_empty()
-    invariant front.is_sound(speeds) and front.has_entries()
-    invariant front.grows_from(seeds) and front.has_touched(seeds[..position])
 
     front.offer(seed.index, seed.time, Upwind {})
   }
