@@ -10,6 +10,7 @@ fn main() -> u8 {
   var rng = random.new(1)
   time_march("even ground", grid, grid.map(_ => 1.0))
   time_march("rough ground", grid, grid.map(_ => 0.1 + rng.float()))
+  time_distances(grid)
   0
 }
 
@@ -28,4 +29,12 @@ fn time_march(name: Str, grid: Grid, speeds: [F64]) {
   arrivals = fronts.march(grid, speeds, sources)
   elapsed = Clock.monotonic() - start
   Console.print("{name}: {arrivals.order().size} cells in {elapsed}")
+}
+
+fn time_distances(grid: Grid) {
+  levels = grid.map(cell => (F64(cell.column) / 90.0).sin() + (F64(cell.row) / 70.0).cos())
+  start = Clock.monotonic()
+  distances = fronts.signed_distances(grid, levels)
+  elapsed = Clock.monotonic() - start
+  Console.print("signed distances: {distances.count(each => each < 0.0)} inside in {elapsed}")
 }
