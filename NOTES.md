@@ -17,3 +17,15 @@
 6. A route only goes downhill, never touches a cell with zero speed, and ends at a source with the
    label that claims its first cell.
 7. A signed distance is never on the wrong side of the outline.
+
+## Other rules
+- The front moves between cells that share a side, so walls that meet at a corner are closed.
+- A step is timed by the speed of the cell that it enters.
+- Start times may be negative. A source claims nothing if the front gets to its cell strictly before
+  it starts. Of two sources with the same cell and start, the first in the list wins.
+- Cells with equal times are settled in no promised order, and a cell that two fronts reach together
+  may go to either. The same input always gives the same answer.
+- Labels have no effect on times.
+- A cell past the time limit, or off the grid, reads as unreached, just as a cut-off cell does.
+- A cell whose level is exactly zero is on the outline. The edge of the grid is no part of it.
+- A grid may have no cells, and a march no sources.
