@@ -50,8 +50,8 @@ Bad input fails with a `Problem` that says where it is, and so does a time too l
 ## Accuracy and speed
 The method is of the first order, so a finer grid gives a better answer. On even ground, times from
 a source are exact along its row and column, and late in between: on a diagonal, by about one cell's
-crossing after 50 cells and two after 800. Where fronts nearly tie, a cell may go to a source that's
-two or three crossings behind the true first.
+crossing after 50 cells and two after 800. Where fronts nearly tie, a cell may go to a source that
+isn't quite the first: in random trials, one that was up to 2.5 crossings behind.
 
 A million cells take about 0.2 s, and a hundred million about 35 s and 6 GB. A front that's millions
 of cells long takes up to four times as long. bench/main.stet measures this.

@@ -28,6 +28,8 @@ pub type Arrivals { front: Front, owners: List<Int> }
 // `speeds` has a speed for each cell, row by row, and the front never enters one where it's zero.
 pub fn march(grid: Grid, speeds: [F64], sources: [Source], limit: F64 = F64.infinity()) -> Arrivals
     fails Problem {
+  claim terminates
+
   // Good input is only refused if a time overflows, which a finite limit rules out.
   claim if is_good_input(grid, speeds, sources) and not limit.is_nan() {
     succeeds or (limit == F64.infinity() and fails :overflow(_))

@@ -43,6 +43,7 @@ fn is_spacing(spacing: F64, count: Size) -> Bool {
 
 // Returns the cell's position in a list of the grid's values, or none if it's off the grid.
 pub fn Grid.index(self, cell: Cell) -> Size? {
+  claim (result is not none) == (0 <= cell.column < @columns and 0 <= cell.row < @rows)
   claim if result is some(index) { index < @cell_count and @cell(index) == cell }
 
   if not (0 <= cell.column < @columns and 0 <= cell.row < @rows) { return none }
