@@ -16,7 +16,8 @@
 5. Times, labels and distances are those of travel in any direction, and not just along the grid.
 6. A route only goes downhill, never touches a cell with zero speed, and ends at a source with the
    label that claims its first cell.
-7. A signed distance is never on the wrong side of the outline.
+7. A signed distance is never on the wrong side of the outline, and its size is the distance to
+   where the levels cross zero, however steep they are elsewhere.
 
 ## Other rules
 - The front moves between cells that share a side, so walls that meet at a corner are closed.
@@ -28,4 +29,6 @@
 - Labels have no effect on times.
 - A cell past the time limit, or off the grid, reads as unreached, just as a cut-off cell does.
 - A cell whose level is exactly zero is on the outline. The edge of the grid is no part of it.
+- Between four centers, the outline is straight from each zero of the levels to the next. It isn't
+  continued past the outermost centers.
 - A grid may have no cells, and a march no sources.

@@ -10,7 +10,9 @@ fn main() -> u8 {
   var rng = random.new(1)
   time_march("even ground", grid, grid.map(_ => 1.0))
   time_march("rough ground", grid, grid.map(_ => 0.1 + rng.float()))
-  time_distances(grid)
+  waves = grid.map(cell => (F64(cell.column) / 90.0).sin() + (F64(cell.row) / 70.0).cos())
+  time_distances("smooth outline", grid, waves)
+  time_distances("outline of noise", grid, grid.map(_ => rng.float() - 0.5))
   0
 }
 
@@ -31,10 +33,9 @@ fn time_march(name: Str, grid: Grid, speeds: [F64]) {
   Console.print("{name}: {arrivals.order().size} cells in {elapsed}")
 }
 
-fn time_distances(grid: Grid) {
-  levels = grid.map(cell => (F64(cell.column) / 90.0).sin() + (F64(cell.row) / 70.0).cos())
+fn time_distances(name: Str, grid: Grid, levels: [F64]) {
   start = Clock.monotonic()
   distances = fronts.signed_distances(grid, levels)
   elapsed = Clock.monotonic() - start
-  Console.print("signed distances: {distances.count(each => each < 0.0)} inside in {elapsed}")
+  Console.print("{name}: {distances.count(each => each < 0.0)} inside in {elapsed}")
 }

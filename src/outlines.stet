@@ -1,4 +1,7 @@
 // Signed distances, which come from marching at unit speed away from a shape's outline.
+//
+// The levels are taken to change evenly from each cell's center to its neighbor's, which says where
+// they cross zero. In each square of four centers, the outline joins each such zero to the next.
 
 import ./grids { Cell, Grid }
 import ./marching { Seed }
@@ -21,36 +24,123 @@ pub fn signed_distances(grid: Grid, levels: [F64], limit: F64) -> List<F64> fail
 // Returns a seed for each cell that's on the outline, or has it between itself and a neighbor.
 fn outline_seeds(grid: Grid, levels: [F64]) -> List<Seed> {
   var seeds = List<Seed>()
-  for index, level in levels {
-    if level == 0.0 {
-      seeds.push(Seed { index, time: 0.0 })
-      continue
-    }
-
-    // The levels are taken to be flat past the grid's edge, so the edge is no part of the outline.
-    Cell { column, row } = grid.cell(index)
-    left = if column > 0 { levels[index - 1] } else { level }
-    right = if column < grid.columns - 1 { levels[index + 1] } else { level }
-    above = if row > 0 { levels[index - grid.columns] } else { level }
-    below = if row < grid.rows - 1 { levels[index + grid.columns] } else { level }
-    if [left, right, above, below].all(other => is_same_side(level, other)) { continue }
-
-    x = min(cells_to_zero(level, left), cells_to_zero(level, right))
-    y = min(cells_to_zero(level, above), cells_to_zero(level, below))
-    seeds.push(Seed { index, time: altitude(x * grid.dx, y * grid.dy) })
+  for index in 0..levels.size {
+    if first_distance(grid, levels, index) is some(time) { seeds.push(Seed { index, time }) }
   }
 
   seeds
+}
+
+// Returns the distance to a point of the outline, if that's no farther than one of the neighbors.
+inline fn first_distance(grid: Grid, levels: [F64], index: Size) -> F64? {
+  level = levels[index]
+  if level == 0.0 { return 0.0 }
+
+  // The levels are taken to be flat past the grid's edge, so the edge is no part of the outline.
+  cell = grid.cell(index)
+  left = if cell.column > 0 { levels[index - 1] } else { level }
+  right = if cell.column < grid.columns - 1 { levels[index + 1] } else { level }
+  above = if cell.row > 0 { levels[index - grid.columns] } else { level }
+  below = if cell.row < grid.rows - 1 { levels[index + grid.columns] } else { level }
+  if [left, right, above, below].all(other => is_same_side(level, other)) { return none }
+
+  in_row = min(zero_toward(level, left, grid.dx), zero_toward(level, right, grid.dx))
+  in_column = min(zero_toward(level, above, grid.dy), zero_toward(level, below, grid.dy))
+  straight = min(in_row, in_column)
+  square = likeliest_square(grid, cell, Slope(left, level, right), Slope(above, level, below))
+  slanted = distance_in_square(grid, levels, square, cell)
+  if slanted < straight { slanted } else { straight }
 }
 
 fn is_same_side(level: F64, other: F64) -> Bool {
   if level < 0.0 { other < 0.0 } else { other > 0.0 }
 }
 
+// Returns the distance to the zero between a cell and its neighbor, or infinity if there's none.
+fn zero_toward(level: F64, neighbor: F64, spacing: F64) -> F64 {
+  if is_same_side(level, neighbor) { return F64.infinity() }
+  cells_to_zero(level, neighbor) * spacing
+}
+
 // Returns how many cells away a level would reach zero, if it kept its slope toward a neighbor's.
-// Looking past the neighbor is what makes a slanted, straight outline exact.
 fn cells_to_zero(level: F64, neighbor: F64) -> F64 {
   // The difference of two levels could overflow, but their ratio overflows to the right answer.
   ratio = neighbor / level
   if ratio < 1.0 { 1.0 / (1.0 - ratio) } else { F64.infinity() }
+}
+
+// Which way along an axis a level falls faster toward zero, and how many cells that would take.
+type Slope { is_forward: Bool, cells: F64 }
+
+fn Slope.new(previous: F64, level: F64, next: F64) -> Slope {
+  (backward, forward) = (cells_to_zero(level, previous), cells_to_zero(level, next))
+  Slope { is_forward: forward < backward, cells: min(backward, forward) }
+}
+
+// The square between four centers, named by the one with the least column and row.
+type Square { corner: Cell }
+
+// Returns the square that would have the outline's nearest point, if the levels kept their slopes.
+// That makes a slanted, straight outline exact. It's only a place to look, and gives no distance,
+// since levels that fall steeply may still never reach zero.
+fn likeliest_square(grid: Grid, cell: Cell, x: Slope, y: Slope) -> Square {
+  distance = altitude(x.cells * grid.dx, y.cells * grid.dy)
+  column = cell.column + x.squares_away(distance / grid.dx, grid.columns)
+  row = cell.row + y.squares_away(distance / grid.dy, grid.rows)
+  Square { corner: Cell(column, row) }
+}
+
+// Returns the offset on this axis of the square that's `distance` away, down the steepest slope.
+// The distance is in this axis's cells.
+fn Slope.squares_away(self, distance: F64, length: Size) -> Int {
+  count = (distance * (distance / @cells)).floor().to_int_clamped(0, length)
+  if @is_forward { count } else { -1 - count }
+}
+
+// A position, measured from the center of the cell whose distance is wanted.
+type Point { x: F64, y: F64 }
+
+// A square's corners, in order around it and back to the first.
+const corners = [(0, 0), (1, 0), (1, 1), (0, 1), (0, 0)]
+
+// Returns how far a cell is from the outline's part in a square, or infinity if there's none.
+fn distance_in_square(grid: Grid, levels: [F64], square: Square, from: Cell) -> F64 {
+  Cell { column, row } = square.corner
+  if not (0 <= column < grid.columns - 1 and 0 <= row < grid.rows - 1) { return F64.infinity() }
+
+  top = row * grid.columns + column
+  bottom = top + grid.columns
+  around = [levels[top], levels[top + 1], levels[bottom + 1], levels[bottom], levels[top]]
+  var zeros = [Point { x: 0.0, y: 0.0 }; 4], count = 0
+  for side in 0..4 {
+    part = zero_before(around[side], around[side + 1]) else continue
+    (start, end) = (corners[side], corners[side + 1])
+    x = F64(column + start.0 - from.column) + part * F64(end.0 - start.0)
+    y = F64(row + start.1 - from.row) + part * F64(end.1 - start.1)
+    zeros[count] = Point { x: x * grid.dx, y: y * grid.dy }
+    count += 1
+  }
+
+  var nearest = F64.infinity()
+  for at in 0..count {
+    distance = distance_to_segment(zeros[at], zeros[if at == 0 { count - 1 } else { at - 1 }])
+    if distance < nearest { nearest = distance }
+  }
+
+  nearest
+}
+
+// Returns what part of the way from one center to the next a zero is, unless it's at the next.
+fn zero_before(level: F64, next: F64) -> F64? {
+  if level == 0.0 { return 0.0 }
+  if next == 0.0 or is_same_side(level, next) { none } else { cells_to_zero(level, next) }
+}
+
+// This multiplies no two lengths, since that would overflow long before the answer does.
+fn distance_to_segment(start: Point, end: Point) -> F64 {
+  length = (end.x - start.x).hypot(end.y - start.y)
+  (cosine, sine) = ((end.x - start.x) / length, (end.y - start.y) / length)
+  if not (start.x * cosine + start.y * sine < 0.0) { return start.x.hypot(start.y) }
+  if not (end.x * cosine + end.y * sine > 0.0) { return end.x.hypot(end.y) }
+  (start.x * sine - start.y * cosine).abs()
 }
