@@ -66,6 +66,24 @@ pub fn march(grid: Grid, speeds: [F64], sources: [Source], limit: F64 = F64.infi
     }
   }
 
+  // A source that starts within the limit is reached, and no later than it starts.
+  claim if succeeds {
+    every source in sources {
+      if source.start <= limit {
+        result.time(source.cell) is some(time) and time <= source.start
+      }
+    }
+  }
+
+  // No cell is earlier than every start.
+  claim if succeeds {
+    every cell: Cell {
+      if result.time(cell) is some(time) {
+        any source in sources { source.start <= time }
+      }
+    }
+  }
+
   // With no limit, it reaches every source, and every open cell beside one that it reaches.
   claim if succeeds and limit == F64.infinity() {
     every source in sources { result.time(source.cell) is not none }
@@ -173,6 +191,8 @@ spec fn is_good_input(grid: Grid, speeds: [F64], sources: [Source]) -> Bool {
 
 spec fn are_seeds_of(seeds: [Seed], grid: Grid, speeds: [F64], sources: [Source]) -> Bool {
   seeds.size == sources.size and every at, seed in seeds {
-    marching.is_seed(seed, speeds) and grid.index(sources[at].cell) == seed.index
+    marching.is_seed(seed, speeds)
+      and grid.index(sources[at].cell) == seed.index
+      and sources[at].start == seed.time
   }
 }

@@ -14,6 +14,7 @@ type Stake { label: Int, share: F32, rival: Int }
 // for each seed.
 pub fn owners(front: Front, seeds: [Seed], labels: [Int]) -> List<Int> {
   require labels.size == seeds.size
+  claim result.size == front.grid.cell_count
 
   var stakes = List.filled(front.grid.cell_count, Stake { label: 0, share: 1.0, rival: 0 })
 

@@ -39,7 +39,9 @@ pub fn spread(grid: Grid, speeds: [F64], seeds: [Seed], limit: F64) -> Front fai
   proved require every seed in seeds { is_seed(seed, speeds) }
   claim if succeeds { identical(result.grid, grid) }
   claim if succeeds { result.settles_in_order() and result.avoids_walls(speeds) }
-  claim if succeeds { result.grows_from(seeds) }
+  claim if succeeds { result.grows_from(seeds) and result.leads_back() }
+  claim if succeeds { result.keeps_up_with(seeds) and result.starts_at(seeds) }
+  claim if succeeds { result.waits_for_a_seed(seeds) }
   claim if succeeds and limit == F64.infinity() {
     result.has_touched(seeds) and result.has_spread(speeds) and result.is_finished()
   }
@@ -59,6 +61,7 @@ pub fn spread(grid: Grid, speeds: [F64], seeds: [Seed], limit: F64) -> Front fai
     invariant identical(front.grid, grid) and front.has_reached(limit)
     invariant front.is_sound(speeds) and front.has_entries()
     invariant front.floods(seeds, speeds)
+    invariant front.leads_back() and front.keeps_up_with(seeds) and front.starts_at(seeds)
     invariant identical(run(front, speeds, stencils, limit), run(start, speeds, stencils, limit))
     decreases (front.unsettled_count(), front.queue.size)
 
@@ -72,6 +75,8 @@ pub fn spread(grid: Grid, speeds: [F64], seeds: [Seed], limit: F64) -> Front fai
     proof run_steps(before, speeds, stencils, limit)
   }
 
+  // The first cell to be settled had no neighbor to take its time from.
+  prove if front.order.size > 0 { front.slots[front.order[0]].upwind.is_start() }
   front
 }
 
@@ -81,10 +86,13 @@ fn seeded(grid: Grid, speeds: [F64], seeds: [Seed]) -> Front {
   claim identical(result.grid, grid) and result.order.is_empty()
   claim result.is_sound(speeds) and result.has_entries()
   claim result.grows_from(seeds) and result.has_touched(seeds)
+  claim result.leads_back() and result.keeps_up_with(seeds) and result.starts_at(seeds)
 
   var front = Front { grid, order: [], slots: List.filled(speeds.size, Slot {}), queue: Heap() }
-  for seed in seeds {
+  for at, seed in seeds {
     invariant identical(front.grid, grid) and front.order.is_empty()
+    invariant front.keeps_up_with(seeds[..at]) and front.starts_at(seeds)
+    invariant every slot in front.slots { slot.upwind.is_start() }
 
     front.offer(seed.index, seed.time, Upwind {})
   }
@@ -125,6 +133,8 @@ fn Front.advanced(take self, speeds: [F64], stencils: Stencils) -> Front? {
   claim if result is none { (old self).next_time() == F64.infinity() }
   claim if result is some(next) { next.is_sound(speeds) and next.has_entries() }
   claim if result is some(next) { next.extends(old self) and next.has_less_left(old self) }
+  claim if result is some(next) { next.improves_on(old self) }
+  claim if result is some(next) and (old self).leads_back() { next.leads_back() }
   claim if result is some(next) {
     every index, slot in next.slots {
       if slot.stage is :settled {
@@ -157,6 +167,8 @@ fn Front.settle(edit self, index: Size, speeds: [F64], stencils: Stencils) {
   claim identical(@grid, old @grid) and @is_sound(speeds) and @has_entries()
   claim @order == old @order + [index] and @extends(old self)
   claim @slots[index].time == (old @slots)[index].time
+  claim @improves_on(old self)
+  claim if (old self).leads_back() { @leads_back() }
 
   // It touches the cell's open neighbors, and nothing else.
   claim every other in 0..@slots.size {
@@ -167,6 +179,7 @@ fn Front.settle(edit self, index: Size, speeds: [F64], stencils: Stencils) {
 
   @slots[index].stage = :settled
   @order.push(index)
+  prove if (old self).leads_back() { @leads_back() }
 
   now = @slots[index].time
   cell = @grid.cell(index)
@@ -195,6 +208,14 @@ inline fn Front.enter(
 ) {
   proved require are_speeds(speeds) and @is_sound(speeds) and @has_entries()
   proved require now.is_finite() and @has_reached(now)
+  proved require @has_line(index, across)
+  proved require @comes_from(
+    index,
+    index + back * if across.is_row { @grid.columns } else { 1 },
+    now,
+  )
+  claim @improves_on(old self)
+  claim if (old self).leads_back() { @leads_back() }
   claim @keeps_settled(old self) and @is_sound(speeds) and @has_entries()
   claim every other in 0..@slots.size {
     @is_touched(other) == ((old self).is_touched(other) or (other == index and speeds[other] > 0.0))
@@ -223,6 +244,10 @@ fn upwind_of(back: Step, side: Step, back_weight: F64, across: Line) -> Upwind {
 
 // Returns the step to the earlier of a cell's settled neighbors on one line, or 0 if it has none.
 fn Front.earlier_side(self, index: Size, line: Line) -> Step {
+  proved require @has_line(index, line)
+  claim result == 0 or @grid.are_neighbors(index, index + result * line.stride)
+  claim result == 0 or @slots[index + result * line.stride].stage is :settled
+
   (previous, next) = (index - line.stride, index + line.stride)
   has_previous = line.has_previous and @is_settled(previous)
   has_next = line.has_next and @is_settled(next)
@@ -235,7 +260,15 @@ fn Front.offer(edit self, index: Size, time: F64, upwind: Upwind) {
   proved require @is_ordered() and @has_entries() and @has_reached(time) and time >= F64.min_value()
   proved require index < @slots.size and not @is_settled(index)
   claim @keeps_settled(old self) and @is_ordered() and @has_entries()
+  spec was = (old @slots)[index]
+
   claim @slots[index].stage is :queued
+  claim if was.stage is :untouched or time < was.time {
+    identical(@slots[index], Slot { stage: :queued, time, upwind })
+  } else {
+    identical(@slots[index], was)
+  }
+
   claim every other in 0..@slots.size {
     other == index or identical(@slots[other], (old @slots)[other])
   }

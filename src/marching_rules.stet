@@ -90,9 +90,11 @@ pub spec fn Front.has_touched(self, seeds: [Seed]) -> Bool {
 
 // Each settled cell has passed the front on to all of its open neighbors.
 pub spec fn Front.has_spread(self, speeds: [F64]) -> Bool {
-  every index in @order {
+  every index, slot in @slots {
     every other in 0..speeds.size {
-      if @grid.are_neighbors(index, other) and speeds[other] > 0.0 { @is_touched(other) }
+      if slot.stage is :settled and @grid.are_neighbors(index, other) and speeds[other] > 0.0 {
+        @is_touched(other)
+      }
     }
   }
 }
@@ -116,6 +118,68 @@ spec fn Front.is_fed(self, index: Int, seeds: [Seed], count: Int) -> Bool {
 
 spec fn Front.floods(self, seeds: [Seed], speeds: [F64]) -> Bool {
   @has_touched(seeds) and @has_spread(speeds) and @grows_from(seeds)
+}
+
+// A cell's place in the order. One that isn't settled comes after all that are.
+pub spec fn Front.rank(self, index: Int) -> Int {
+  @order.find_where(settled => settled == index) else @order.size
+}
+
+// The front got to a cell's neighbor first, and settled it first.
+pub spec fn Front.is_downhill(self, from: Int, to: Int) -> Bool {
+  @grid.are_neighbors(from, to)
+    and @slots[to].stage is :settled
+    and @slots[to].time <= @slots[from].time
+    and @rank(to) < @rank(from)
+}
+
+pub spec fn Front.points_downhill(self, index: Int, upwind: Upwind) -> Bool {
+  (upwind.x == 0 or @is_downhill(index, index + upwind.x))
+    and (upwind.y == 0 or @is_downhill(index, index + upwind.y * @grid.columns))
+}
+
+// Following upwind neighbors can only lead back to where the front started.
+pub spec fn Front.leads_back(self) -> Bool {
+  every index, slot in @slots { @points_downhill(index, slot.upwind) }
+}
+
+pub spec fn Upwind.is_start(self) -> Bool { @x == 0 and @y == 0 }
+
+// A seed's cell is no later than the seed.
+pub spec fn Front.keeps_up_with(self, seeds: [Seed]) -> Bool {
+  every seed in seeds {
+    @is_touched(seed.index) and @slots[seed.index].time <= seed.time
+  }
+}
+
+// A time that came from no neighbor came from a seed.
+pub spec fn Front.starts_at(self, seeds: [Seed]) -> Bool {
+  every index, slot in @slots {
+    if slot.stage is not :untouched and slot.upwind.is_start() {
+      any seed in seeds { seed.index == index and seed.time == slot.time }
+    }
+  }
+}
+
+pub spec fn Front.waits_for_a_seed(self, seeds: [Seed]) -> Bool {
+  every slot in @slots {
+    if slot.stage is :settled {
+      any seed in seeds { seed.time <= slot.time }
+    }
+  }
+}
+
+// Since `before`, a cell's time has only changed to an earlier one that came from a neighbor.
+spec fn Front.improves_on(self, before: Front) -> Bool {
+  @slots.size == before.slots.size
+    and every index, slot in @slots { slot.improves_on(before.slots[index]) }
+}
+
+spec fn Slot.improves_on(self, before: Slot) -> Bool {
+  if before.stage is :untouched { return @stage is :untouched or not @upwind.is_start() }
+  @stage is not :untouched
+    and @time <= before.time
+    and (not @upwind.is_start() or (before.upwind.is_start() and @time == before.time))
 }
 
 // Every cell that `before` had settled has the same place in the order, time and upwind neighbors.
@@ -157,4 +221,16 @@ spec fn run(front: Front, speeds: [F64], stencils: Stencils, limit: F64) -> Fron
   if not front.is_due(limit) { return front }
   if not front.can_advance(speeds) { return none }
   run(try front.advanced(speeds, stencils), speeds, stencils, limit)
+}
+
+spec fn Front.has_line(self, index: Int, line: Line) -> Bool {
+  line.stride == (if line.is_row { 1 } else { @grid.columns })
+    and (not line.has_previous or @grid.are_neighbors(index, index - line.stride))
+    and (not line.has_next or @grid.are_neighbors(index, index + line.stride))
+}
+
+spec fn Front.comes_from(self, index: Int, neighbor: Int, time: F64) -> Bool {
+  @grid.are_neighbors(index, neighbor)
+    and @slots[neighbor].stage is :settled
+    and @slots[neighbor].time == time
 }
