@@ -1,23 +1,56 @@
-// The rule that compares two marches.
+// The rules that compare two cells, or two marches.
 
 part of fronts
 
-// Stopping at a limit gives exactly the full run's time for every cell that's settled.
-pub proof fn limit_changes_no_time(
+// The front gets to an open cell no later than by a straight step from a neighbor, if that's within
+// the limit. So a march can't stop short.
+pub proof fn front_keeps_moving(
   grid: Grid,
   speeds: [F64],
   sources: [Source],
   limit: F64,
-  cell: Cell,
+  from: Cell,
+  to: Cell,
 ) {
-  claim if march(grid, speeds, sources, limit) returns partial
-      and march(grid, speeds, sources) returns full {
-    if partial.time(cell) is some(time) { time <= limit and identical(full.time(cell), some(time)) }
+  require from.is_beside(to)
+
+  spec spacing = if from.row == to.row { grid.dx } else { grid.dy }
+
+  claim if march(grid, speeds, sources, limit) returns arrivals
+      and arrivals.time(from) is some(departure)
+      and grid.index(to) is some(index)
+      and speeds[index] > 0.0
+      and departure + spacing / speeds[index] <= limit {
+    arrivals.time(to) is some(time) and time <= departure + spacing / speeds[index]
   }
 
-  if check_speeds(grid, speeds) returns _
-      and seeds_of(grid, speeds, sources) returns seeds
-      and not limit.is_nan() {
-    marching.longer_spread_extends(grid, speeds, seeds, limit, F64.infinity())
+  if grid.index(from) is some(a) and grid.index(to) is some(b) {
+    grids.neighbors_are_beside(grid, a, b)
+    prove grid.are_neighbors(a, b) and identical(grid.spacing(a, b), spacing)
+  }
+}
+
+// Stopping at a limit settles just the cells that a longer run reaches by then, at exactly the same
+// times. The full run is the one whose limit is infinite.
+pub proof fn limit_changes_no_time(
+  grid: Grid,
+  speeds: [F64],
+  sources: [Source],
+  short: F64,
+  long: F64,
+  cell: Cell,
+) {
+  require short <= long
+  claim if march(grid, speeds, sources, short) returns partial
+      and march(grid, speeds, sources, long) returns full {
+    if full.time(cell) is some(time) and time <= short {
+      identical(partial.time(cell), some(time))
+    } else {
+      partial.time(cell) is none
+    }
+  }
+
+  if check_speeds(grid, speeds) returns _ and seeds_of(grid, speeds, sources) returns seeds {
+    marching.longer_spread_extends(grid, speeds, seeds, short, long)
   }
 }

@@ -74,7 +74,18 @@ pub spec fn Grid.are_neighbors(self, a: Int, b: Int) -> Bool {
       or b == a + @columns)
 }
 
+// The distance between two neighbors' centers.
+pub spec fn Grid.spacing(self, a: Int, b: Int) -> F64 {
+  if b == a - @columns or b == a + @columns { @dy } else { @dx }
+}
+
 pub proof fn neighbors_are_beside(grid: Grid, a: Size, b: Size) {
   require a < grid.cell_count and b < grid.cell_count
   claim grid.are_neighbors(a, b) == grid.cell(a).is_beside(grid.cell(b))
+  claim if grid.are_neighbors(a, b) {
+    identical(
+      grid.spacing(a, b),
+      if grid.cell(a).row == grid.cell(b).row { grid.dx } else { grid.dy },
+    )
+  }
 }

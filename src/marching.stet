@@ -42,9 +42,8 @@ pub fn spread(grid: Grid, speeds: [F64], seeds: [Seed], limit: F64) -> Front fai
   claim if succeeds { result.grows_from(seeds) and result.leads_back() }
   claim if succeeds { result.keeps_up_with(seeds) and result.starts_at(seeds) }
   claim if succeeds { result.waits_for_a_seed(seeds) }
-  claim if succeeds and limit == F64.infinity() {
-    result.has_touched(seeds) and result.has_spread(speeds) and result.is_finished()
-  }
+  claim if succeeds { result.has_spread(speeds) }
+  claim if succeeds and limit == F64.infinity() { result.is_finished() }
 
   claim if succeeds {
     identical(run(seeded(grid, speeds, seeds), speeds, Stencils(grid), limit), some(result))
@@ -85,8 +84,8 @@ fn seeded(grid: Grid, speeds: [F64], seeds: [Seed]) -> Front {
   proved require every seed in seeds { is_seed(seed, speeds) }
   claim identical(result.grid, grid) and result.order.is_empty()
   claim result.is_sound(speeds) and result.has_entries()
-  claim result.grows_from(seeds) and result.has_touched(seeds)
-  claim result.leads_back() and result.keeps_up_with(seeds) and result.starts_at(seeds)
+  claim result.grows_from(seeds) and result.leads_back()
+  claim result.keeps_up_with(seeds) and result.starts_at(seeds)
 
   var front = Front { grid, order: [], slots: List.filled(speeds.size, Slot {}), queue: Heap() }
   for at, seed in seeds {
@@ -144,6 +143,12 @@ fn Front.advanced(take self, speeds: [F64], stencils: Stencils) -> Front? {
   }
 
   claim if result is some(next) {
+    every limit: F64 {
+      if (old self).has_passed(limit) { next.adds_nothing_by(limit, old self) }
+    }
+  }
+
+  claim if result is some(next) and stencils.fit(next.grid) {
     every seeds: List<Seed> {
       if (old self).floods(seeds, speeds) { next.floods(seeds, speeds) }
     }
@@ -169,6 +174,8 @@ fn Front.settle(edit self, index: Size, speeds: [F64], stencils: Stencils) {
   claim @slots[index].time == (old @slots)[index].time
   claim @improves_on(old self)
   claim if (old self).leads_back() { @leads_back() }
+
+  claim if stencils.fit(@grid) { @has_spread_from(index, @slots[index].time, speeds) }
 
   // It touches the cell's open neighbors, and nothing else.
   claim every other in 0..@slots.size {
@@ -217,6 +224,7 @@ inline fn Front.enter(
   claim @improves_on(old self)
   claim if (old self).leads_back() { @leads_back() }
   claim @keeps_settled(old self) and @is_sound(speeds) and @has_entries()
+  claim if speeds[index] > 0.0 { @is_due_by(index, now + stencil.along / speeds[index]) }
   claim every other in 0..@slots.size {
     @is_touched(other) == ((old self).is_touched(other) or (other == index and speeds[other] > 0.0))
   }

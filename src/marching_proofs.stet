@@ -1,5 +1,5 @@
 // Why a march that stops at a limit agrees with a longer one: both take the same steps until the
-// shorter stops, and no later step changes a settled cell.
+// shorter stops, and no later step changes a settled cell or goes back before the limit.
 
 part of marching
 
@@ -19,6 +19,23 @@ proof fn run_extends_start(front: Front, speeds: [F64], stencils: Stencils, limi
   }
 }
 
+proof fn run_stays_past(
+  front: Front,
+  speeds: [F64],
+  stencils: Stencils,
+  partial: Front,
+  short: F64,
+  long: F64,
+) {
+  require front.adds_nothing_by(short, partial) and front.extends(partial)
+  claim if run(front, speeds, stencils, long) is some(end) { end.adds_nothing_by(short, partial) }
+  decreases (front.unsettled_count(), front.queue.size)
+
+  if front.can_advance(speeds) and front.advanced(speeds, stencils) is some(next) {
+    run_stays_past(next, speeds, stencils, partial, short, long)
+  }
+}
+
 proof fn longer_run_extends(
   front: Front,
   speeds: [F64],
@@ -26,15 +43,16 @@ proof fn longer_run_extends(
   short: F64,
   long: F64,
 ) {
-  require short <= long
+  require short <= long and front.is_sound(speeds) and front.has_entries()
   claim if run(front, speeds, stencils, short) is some(a)
       and run(front, speeds, stencils, long) is some(b) {
-    b.extends(a)
+    b.extends(a) and b.adds_nothing_by(short, a)
   }
 
   decreases (front.unsettled_count(), front.queue.size)
 
   run_extends_start(front, speeds, stencils, long)
+  if not front.is_due(short) { run_stays_past(front, speeds, stencils, front, short, long) }
   if front.can_advance(speeds) and front.advanced(speeds, stencils) is some(next) {
     longer_run_extends(next, speeds, stencils, short, long)
   }
@@ -51,7 +69,7 @@ pub proof fn longer_spread_extends(
   require every seed in seeds { is_seed(seed, speeds) }
   claim if spread(grid, speeds, seeds, short) returns a
       and spread(grid, speeds, seeds, long) returns b {
-    b.extends(a)
+    b.extends(a) and b.adds_nothing_by(short, a)
   }
 
   longer_run_extends(seeded(grid, speeds, seeds), speeds, Stencils(grid), short, long)

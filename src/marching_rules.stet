@@ -84,17 +84,22 @@ spec fn Front.is_touched(self, index: Int) -> Bool {
   0 <= index < @slots.size and @slots[index].stage is not :untouched
 }
 
-pub spec fn Front.has_touched(self, seeds: [Seed]) -> Bool {
-  every seed in seeds { @is_touched(seed.index) }
+spec fn Front.is_due_by(self, index: Int, time: F64) -> Bool {
+  @is_touched(index) and @slots[index].time <= time
 }
 
 // Each settled cell has passed the front on to all of its open neighbors.
 pub spec fn Front.has_spread(self, speeds: [F64]) -> Bool {
   every index, slot in @slots {
-    every other in 0..speeds.size {
-      if slot.stage is :settled and @grid.are_neighbors(index, other) and speeds[other] > 0.0 {
-        @is_touched(other)
-      }
+    if slot.stage is :settled { @has_spread_from(index, slot.time, speeds) }
+  }
+}
+
+// No open neighbor is due later than a straight step from this cell would make it.
+spec fn Front.has_spread_from(self, index: Int, time: F64, speeds: [F64]) -> Bool {
+  every other, speed in speeds {
+    if @grid.are_neighbors(index, other) and speed > 0.0 {
+      @is_due_by(other, time + @grid.spacing(index, other) / speed)
     }
   }
 }
@@ -117,7 +122,7 @@ spec fn Front.is_fed(self, index: Int, seeds: [Seed], count: Int) -> Bool {
 }
 
 spec fn Front.floods(self, seeds: [Seed], speeds: [F64]) -> Bool {
-  @has_touched(seeds) and @has_spread(speeds) and @grows_from(seeds)
+  @has_spread(speeds) and @grows_from(seeds)
 }
 
 // A cell's place in the order. One that isn't settled comes after all that are.
@@ -147,9 +152,7 @@ pub spec fn Upwind.is_start(self) -> Bool { @x == 0 and @y == 0 }
 
 // A seed's cell is no later than the seed.
 pub spec fn Front.keeps_up_with(self, seeds: [Seed]) -> Bool {
-  every seed in seeds {
-    @is_touched(seed.index) and @slots[seed.index].time <= seed.time
-  }
+  every seed in seeds { @is_due_by(seed.index, seed.time) }
 }
 
 // A time that came from no neighbor came from a seed.
@@ -192,9 +195,18 @@ pub spec fn Front.extends(self, before: Front) -> Bool {
     }
 }
 
+// Every cell that's due by the limit is one that `partial` has settled.
+pub spec fn Front.adds_nothing_by(self, limit: F64, partial: Front) -> Bool {
+  @slots.size == partial.slots.size and every index, slot in partial.slots {
+    if @is_due_by(index, limit) { slot.stage is :settled }
+  }
+}
+
 // The limit falls between the cells that are settled and those that are queued.
-pub spec fn Front.stops_at(self, limit: F64) -> Bool {
-  @has_reached(limit) and every slot in @slots {
+pub spec fn Front.stops_at(self, limit: F64) -> Bool { @has_reached(limit) and @has_passed(limit) }
+
+spec fn Front.has_passed(self, limit: F64) -> Bool {
+  every slot in @slots {
     if slot.stage is :queued { limit < slot.time }
   }
 }
@@ -233,4 +245,8 @@ spec fn Front.comes_from(self, index: Int, neighbor: Int, time: F64) -> Bool {
   @grid.are_neighbors(index, neighbor)
     and @slots[neighbor].stage is :settled
     and @slots[neighbor].time == time
+}
+
+spec fn Stencils.fit(self, grid: Grid) -> Bool {
+  identical(@x.along, grid.dx) and identical(@y.along, grid.dy)
 }

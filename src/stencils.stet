@@ -11,9 +11,15 @@
 
 // The right triangle that joins the centers of the cell and its two neighbors. The altitude runs
 // from the cell to the hypotenuse.
-pub type Stencil { along: F64, across: F64, altitude: F64, along_cosine: F64, across_cosine: F64 }
+pub type Stencil {
+  pub readonly along: F64,
+  across: F64,
+  altitude: F64,
+  along_cosine: F64,
+  across_cosine: F64,
+}
   claim is_positive(@along) and is_positive(@across)
-  claim 0.0 <= @altitude <= @across and 0.0 <= @across_cosine <= 1.0
+  claim 0.0 <= @altitude <= min(@along, @across) and 0.0 <= @across_cosine <= 1.0
 
 pub spec fn is_positive(number: F64) -> Bool { number > 0.0 and number.is_finite() }
 
@@ -53,8 +59,11 @@ pub fn Stencil.straight(self, speed: F64) -> F64 {
 
 // Solves the quadratic. Returns none if the lag is too long for one front to have passed both.
 pub fn Stencil.oblique(self, speed: F64, lag: F64) -> Crossing? {
-  // However it rounds, a cell is never reached before its neighbors.
-  claim if is_positive(speed) and lag >= 0.0 and result is some(crossing) { crossing.delay >= 0.0 }
+  // However it rounds, a cell is never reached before its neighbors, or later than by a
+  // straight step.
+  claim if is_positive(speed) and lag >= 0.0 and result is some(crossing) {
+    0.0 <= crossing.delay <= @along / speed
+  }
 
   slope = lag / (@across / speed)
   if not (slope < 1.0) { return none }
@@ -62,7 +71,9 @@ pub fn Stencil.oblique(self, speed: F64, lag: F64) -> Crossing? {
   rest = 1.0 - slope * slope
   lean = slope * @across_cosine
   root = (rest + lean * lean).sqrt()
-  advance = rest / (root + lean)  // This is root - lean, in a form that can't round below 0.
+
+  // This is root - lean, in a form that can't round below 0 or above 1.
+  advance = min(rest / (root + lean), 1.0)
   Crossing {
     delay: @altitude * advance / speed,
     weight: advance * @along_cosine * @along_cosine / root,
