@@ -1,4 +1,4 @@
-// The rules that compare two cells, or two marches.
+// The rules that take several calls to state.
 
 part of fronts
 
@@ -27,6 +27,33 @@ pub proof fn front_keeps_moving(
   if grid.index(from) is some(a) and grid.index(to) is some(b) {
     grids.neighbors_are_beside(grid, a, b)
     prove grid.are_neighbors(a, b) and identical(grid.spacing(a, b), spacing)
+  }
+}
+
+// A cell has a label just when it's reached, and a source with that label had started by then.
+pub proof fn label_is_a_started_source(
+  grid: Grid,
+  speeds: [F64],
+  sources: [Source],
+  limit: F64,
+  cell: Cell,
+) {
+  claim if march(grid, speeds, sources, limit) returns arrivals {
+    if arrivals.time(cell) is some(time) {
+      any source in sources {
+        arrivals.label(cell) == source.label and source.start <= time
+      }
+    } else {
+      arrivals.label(cell) is none
+    }
+  }
+
+  if march(grid, speeds, sources, limit) returns arrivals
+      and seeds_of(grid, speeds, sources) returns seeds
+      and grid.index(cell) is some(index)
+      and arrivals.front.has_settled(index) {
+    labels = sources.map(source => source.label)
+    labeling.label_has_started(arrivals.front, seeds, labels, arrivals.owners, index)
   }
 }
 

@@ -4,26 +4,35 @@
 // neighbor would snap a slanted border to a row or a column, however fine the grid. So each cell
 // passes on how much of its time is due to its label, and the label with the larger share wins.
 
+part labeling_rules
+
 import ./marching { Front, Seed }
 
 // `share` is from a half, on a border, to 1, far from any. The rest is put down to `rival`, the
 // label across that border, so that a third label that comes near isn't credited with it.
 type Stake { label: Int, share: F32, rival: Int }
 
+fn Stake.new(label: Int) -> Stake { Stake { label, share: 1.0, rival: 0 } }
+
 // Returns a label for each cell, which means nothing unless the cell is settled. `labels` has one
 // for each seed.
 pub fn owners(front: Front, seeds: [Seed], labels: [Int]) -> List<Int> {
   require labels.size == seeds.size
-  claim result.size == front.grid.cell_count
+  proved require front.is_traceable() and front.keeps_up_with(seeds)
+  claim are_owners(result, front, seeds, labels)
 
-  var stakes = List.filled(front.grid.cell_count, Stake { label: 0, share: 1.0, rival: 0 })
+  var stakes = first_stakes(front, seeds, labels)
+  for at, index in front.order {
+    invariant stakes.size == front.grid.cell_count
+    invariant every other, stake in stakes {
+      if front.rank(other) < at {
+        identical(stake, stake_of(front, seeds, labels, other))
+      } else {
+        identical(stake, first_stake(front, seeds, labels, other, 0))
+      }
+    }
 
-  // This goes in reverse so that the first of two equal seeds wins.
-  for position, seed in reverse seeds {
-    if front.time(seed.index) == seed.time { stakes[seed.index].label = labels[position] }
-  }
-
-  for index in front.order {
+    prove front.rank(index) == at and front.has_settled(index)
     upwind = front.upwind(index)
     in_row = stakes[index + upwind.x]
     in_column = stakes[index + upwind.y * front.grid.columns]
@@ -33,9 +42,35 @@ pub fn owners(front: Front, seeds: [Seed], labels: [Int]) -> List<Int> {
       (0, _) => in_column
       else => blend(in_row, in_column, upwind.x_weight)
     }
+
+    prove identical(stakes[index], stake_of(front, seeds, labels, index))
   }
 
   stakes.map(stake => stake.label)
+}
+
+// Returns a stake for each cell, which has a seed's label wherever one set the cell's time.
+fn first_stakes(front: Front, seeds: [Seed], labels: [Int]) -> List<Stake> {
+  require labels.size == seeds.size
+  proved require front.keeps_up_with(seeds)
+  claim result.size == front.grid.cell_count
+  claim every index, stake in result {
+    identical(stake, first_stake(front, seeds, labels, index, 0))
+  }
+
+  var stakes = List.filled(front.grid.cell_count, Stake(0))
+
+  // This goes in reverse so that the first of two equal seeds wins.
+  for position, seed in reverse seeds {
+    invariant stakes.size == front.grid.cell_count
+    invariant every index, stake in stakes {
+      identical(stake, first_stake(front, seeds, labels, index, position))
+    }
+
+    if front.time(seed.index) == seed.time { stakes[seed.index] = Stake(labels[position]) }
+  }
+
+  stakes
 }
 
 // Mixes two neighbors' stakes, where `weight` is the first one's part.

@@ -101,12 +101,22 @@ fn seeded(grid: Grid, speeds: [F64], seeds: [Seed]) -> Front {
 
 // Returns when the front reached a cell, or none if it didn't.
 pub fn Front.time(self, index: Size) -> F64? {
+  require index < @grid.cell_count
+
   if @is_settled(index) { @slots[index].time } else { none }
 }
 
-pub fn Front.upwind(self, index: Size) -> Upwind { @slots[index].upwind }
+pub fn Front.upwind(self, index: Size) -> Upwind {
+  require index < @grid.cell_count
 
-pub fn Front.is_settled(self, index: Size) -> Bool { @slots[index].stage is :settled }
+  @slots[index].upwind
+}
+
+pub fn Front.is_settled(self, index: Size) -> Bool {
+  require index < @grid.cell_count
+
+  @slots[index].stage is :settled
+}
 
 fn is_earlier(a: Entry, b: Entry) -> Bool { a.time < b.time }
 

@@ -148,6 +148,13 @@ pub spec fn Front.leads_back(self) -> Bool {
   every index, slot in @slots { @points_downhill(index, slot.upwind) }
 }
 
+// This is all that labels and routes need of a front.
+pub spec fn Front.is_traceable(self) -> Bool { @settles_in_order() and @leads_back() }
+
+pub spec fn Front.has_settled(self, index: Int) -> Bool {
+  0 <= index < @slots.size and @slots[index].stage is :settled
+}
+
 pub spec fn Upwind.is_start(self) -> Bool { @x == 0 and @y == 0 }
 
 // A seed's cell is no later than the seed.
@@ -162,6 +169,10 @@ pub spec fn Front.starts_at(self, seeds: [Seed]) -> Bool {
       any seed in seeds { seed.index == index and seed.time == slot.time }
     }
   }
+}
+
+pub spec fn Front.starts_from(self, seed: Seed, index: Int) -> Bool {
+  seed.index == index and @has_settled(index) and @slots[index].time == seed.time
 }
 
 pub spec fn Front.waits_for_a_seed(self, seeds: [Seed]) -> Bool {

@@ -1,0 +1,82 @@
+// What a cell's label is, in terms of the cells upwind of it alone, and what follows from that.
+
+part of labeling
+
+pub spec fn are_owners(owners: [Int], front: Front, seeds: [Seed], labels: [Int]) -> Bool {
+  owners.size == front.grid.cell_count and every index, owner in owners {
+    if front.has_settled(index) { owner == stake_of(front, seeds, labels, index).label }
+  }
+}
+
+// The stake of the first seed, from `position` on, that set a cell's time.
+spec fn first_stake(
+  front: Front,
+  seeds: [Seed],
+  labels: [Int],
+  index: Int,
+  position: Int,
+) -> Stake {
+  decreases seeds.size - position
+
+  if not (0 <= position < min(seeds.size, labels.size)) { return Stake(0) }
+  if front.starts_from(seeds[position], index) { return Stake(labels[position]) }
+  first_stake(front, seeds, labels, index, position + 1)
+}
+
+spec fn stake_of(front: Front, seeds: [Seed], labels: [Int], index: Int) -> Stake {
+  decreases front.rank(index)
+
+  if not front.has_settled(index) { return Stake(0) }
+  upwind = front.upwind(index)
+  if not front.points_downhill(index, upwind) { return Stake(0) }
+  if upwind.is_start() { return first_stake(front, seeds, labels, index, 0) }
+
+  (in_row, in_column) = (index + upwind.x, index + upwind.y * front.grid.columns)
+  if upwind.y == 0 { return stake_of(front, seeds, labels, in_row) }
+  if upwind.x == 0 { return stake_of(front, seeds, labels, in_column) }
+  blend(
+    stake_of(front, seeds, labels, in_row),
+    stake_of(front, seeds, labels, in_column),
+    upwind.x_weight,
+  )
+}
+
+// A cell's label is that of a seed that started no later than the cell was reached.
+pub proof fn label_has_started(
+  front: Front,
+  seeds: [Seed],
+  labels: [Int],
+  owners: [Int],
+  index: Size,
+) {
+  require labels.size == seeds.size and are_owners(owners, front, seeds, labels)
+  require front.is_traceable() and front.starts_at(seeds) and front.has_settled(index)
+  claim front.time(index) is some(time)
+    and any position, seed in seeds { labels[position] == owners[index] and seed.time <= time }
+  decreases front.rank(index)
+
+  upwind = front.upwind(index)
+  prove front.points_downhill(index, upwind)
+  first_stake_has_seed(front, seeds, labels, index, 0)
+  if upwind.x != 0 {
+    label_has_started(front, seeds, labels, owners, index + upwind.x)
+  }
+
+  if upwind.y != 0 {
+    label_has_started(front, seeds, labels, owners, index + upwind.y * front.grid.columns)
+  }
+}
+
+proof fn first_stake_has_seed(front: Front, seeds: [Seed], labels: [Int], index: Int, from: Int) {
+  require labels.size == seeds.size and 0 <= from
+  claim if any at in from..seeds.size { front.starts_from(seeds[at], index) } {
+    any at in from..seeds.size {
+      front.starts_from(seeds[at], index)
+        and labels[at] == first_stake(front, seeds, labels, index, from).label
+    }
+  }
+
+  decreases seeds.size - from
+
+  if from < seeds.size { first_stake_has_seed(front, seeds, labels, index, from + 1) }
+}
