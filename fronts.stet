@@ -23,6 +23,7 @@ pub data Source { cell: Cell, label: Int = 0, start: F64 = 0.0 }
 // What a march found. A cell that wasn't settled is unreached: it has zero speed, is cut off from
 // every source, lies past the time limit or is off the grid.
 pub type Arrivals { front: Front, owners: List<Int> }
+  claim routing.can_trace(@front, @owners)
 
 // Spreads a front from the sources, and settles every cell that it reaches at or before `limit`.
 // `speeds` has a speed for each cell, row by row, and the front never enters one where it's zero.
@@ -99,13 +100,7 @@ pub fn march(grid: Grid, speeds: [F64], sources: [Source], limit: F64 = F64.infi
     }
   }
 
-  prove every a in 0..grid.cell_count {
-    every b in 0..grid.cell_count {
-      grid.are_neighbors(a, b) == grid.cell(a).is_beside(grid.cell(b))
-    }
-  } by {
-    grids.neighbors_are_beside(grid, a, b)
-  }
+  proof grids.all_neighbors_are_beside(grid)
 
   check_speeds(grid, speeds)
   if limit.is_nan() { fail :bad_limit }
@@ -141,6 +136,29 @@ pub fn Arrivals.order(self) -> List<Cell> { @front.order.map(index => @front.gri
 // Traces a route downhill from the cell's center to the center of a source with the cell's label,
 // with a waypoint in each cell that it crosses. Returns none if the cell is unreached.
 pub fn Arrivals.route(self, cell: Cell) -> List<Waypoint>? {
+  claim terminates
+
+  // Every cell that was reached has a route, which starts there.
+  claim (result is none) == (@time(cell) is none)
+  claim if result is some(route) { route.size > 0 and route[0].cell == cell }
+
+  // It keeps to cells with the same label.
+  claim if result is some(route) {
+    every point in route { @label(point.cell) == @label(cell) }
+  }
+
+  // Each step is to a neighbor that was reached no later.
+  claim if result is some(route) {
+    every at in 1..route.size {
+      route[at - 1].cell.is_beside(route[at].cell)
+        and @time(route[at - 1].cell) is some(higher)
+        and @time(route[at].cell) is some(lower)
+        and lower <= higher
+    }
+  }
+
+  proof grids.all_neighbors_are_beside(@front.grid)
+
   index = try @front.grid.index(cell)
   if @front.is_settled(index) { routing.route(@front, @owners, index) } else { none }
 }

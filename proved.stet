@@ -57,6 +57,40 @@ pub proof fn label_is_a_started_source(
   }
 }
 
+// A route keeps off cells with zero speed. It ends at a source with its first cell's label, which
+// no front had got to before it started.
+pub proof fn route_is_open_to_its_source(
+  grid: Grid,
+  speeds: [F64],
+  sources: [Source],
+  limit: F64,
+  cell: Cell,
+) {
+  claim if march(grid, speeds, sources, limit) returns arrivals
+      and arrivals.route(cell) returns some(route) {
+    every point in route {
+      grid.index(point.cell) is some(index) and speeds[index] > 0.0
+    }
+  }
+
+  claim if march(grid, speeds, sources, limit) returns arrivals
+      and arrivals.route(cell) returns some(route) {
+    any source in sources {
+      route[route.size - 1].cell == source.cell
+        and arrivals.label(cell) == source.label
+        and arrivals.time(source.cell) == source.start
+    }
+  }
+
+  if march(grid, speeds, sources, limit) returns arrivals
+      and seeds_of(grid, speeds, sources) returns seeds
+      and arrivals.route(cell) returns some(route)
+      and grid.index(route[route.size - 1].cell) is some(end) {
+    labels = sources.map(source => source.label)
+    labeling.start_has_its_label(arrivals.front, seeds, labels, arrivals.owners, end)
+  }
+}
+
 // Stopping at a limit settles just the cells that a longer run reaches by then, at exactly the same
 // times. The full run is the one whose limit is infinite.
 pub proof fn limit_changes_no_time(

@@ -89,3 +89,13 @@ pub proof fn neighbors_are_beside(grid: Grid, a: Size, b: Size) {
     )
   }
 }
+
+pub proof fn all_neighbors_are_beside(grid: Grid) {
+  claim every a in 0..grid.cell_count {
+    every b in 0..grid.cell_count {
+      grid.are_neighbors(a, b) == grid.cell(a).is_beside(grid.cell(b))
+    }
+  } by {
+    neighbors_are_beside(grid, a, b)
+  }
+}

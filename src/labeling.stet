@@ -20,6 +20,7 @@ pub fn owners(front: Front, seeds: [Seed], labels: [Int]) -> List<Int> {
   require labels.size == seeds.size
   proved require front.is_traceable() and front.keeps_up_with(seeds)
   claim are_owners(result, front, seeds, labels)
+  claim follow_the_front(result, front)
 
   var stakes = first_stakes(front, seeds, labels)
   for at, index in front.order {
@@ -75,6 +76,8 @@ fn first_stakes(front: Front, seeds: [Seed], labels: [Int]) -> List<Stake> {
 
 // Mixes two neighbors' stakes, where `weight` is the first one's part.
 fn blend(first: Stake, second: Stake, weight: F32) -> Stake {
+  claim result.label == first.label or result.label == second.label
+
   for_first = weight * first.share + (1.0 - weight) * second.share_of(first.label)
   if first.label == second.label {
     is_first_more_contested = weight * (1.0 - first.share) >= (1.0 - weight) * (1.0 - second.share)

@@ -8,6 +8,17 @@ pub spec fn are_owners(owners: [Int], front: Front, seeds: [Seed], labels: [Int]
   }
 }
 
+// Every cell but one where the front started has the label of an upwind neighbor.
+pub spec fn follow_the_front(owners: [Int], front: Front) -> Bool {
+  owners.size == front.grid.cell_count and every index, owner in owners {
+    upwind = front.upwind(index)
+    not front.has_settled(index)
+      or upwind.is_start()
+      or (upwind.x != 0 and owners.get(index + upwind.x) == owner)
+      or (upwind.y != 0 and owners.get(index + upwind.y * front.grid.columns) == owner)
+  }
+}
+
 // The stake of the first seed, from `position` on, that set a cell's time.
 spec fn first_stake(
   front: Front,
@@ -65,6 +76,23 @@ pub proof fn label_has_started(
   if upwind.y != 0 {
     label_has_started(front, seeds, labels, owners, index + upwind.y * front.grid.columns)
   }
+}
+
+// Where the front started, the label is that of a seed that started it.
+pub proof fn start_has_its_label(
+  front: Front,
+  seeds: [Seed],
+  labels: [Int],
+  owners: [Int],
+  index: Size,
+) {
+  require labels.size == seeds.size and are_owners(owners, front, seeds, labels)
+  require front.starts_at(seeds) and front.has_settled(index) and front.upwind(index).is_start()
+  claim any position, seed in seeds {
+    front.starts_from(seed, index) and labels[position] == owners[index]
+  }
+
+  first_stake_has_seed(front, seeds, labels, index, 0)
 }
 
 proof fn first_stake_has_seed(front: Front, seeds: [Seed], labels: [Int], index: Int, from: Int) {

@@ -4,7 +4,10 @@
 // it, and leaves by a side. So it only ever enters a neighbor that the cell's time came from.
 // Unlike small steps down an interpolated gradient, it can't stall, circle or clip a wall.
 
+part routing_rules
+
 import ./grids { Cell, Grid }
+import ./labeling
 import ./marching { Front, Upwind }
 
 // A point on a route, and the cell that it's in. The center of a cell is at x = column * dx and
@@ -14,7 +17,7 @@ pub data Waypoint { cell: Cell, x: F64, y: F64 }
 // How far a point is from its cell's center, in cells. The sides are at -0.5 and 0.5.
 type Offset { x: F64, y: F64 }
 
-type Visit { cell: Cell, offset: Offset }
+type Visit { index: Size, cell: Cell, offset: Offset }
 
 const center = Offset { x: 0.0, y: 0.0 }
 
@@ -26,39 +29,68 @@ const easing_rounds = 16
 
 // Returns a waypoint in each cell from a settled one to a source with its label.
 pub fn route(front: Front, owners: [Int], start: Size) -> List<Waypoint> {
-  require owners.size == front.grid.cell_count
-  require start < front.grid.cell_count and front.is_settled(start)
+  proved require can_trace(front, owners) and front.has_settled(start)
+  claim is_route(result, front, owners, start)
 
-  var visits = descend(front, owners, start)
+  waypoints(front.grid, descend(front, owners, start))
+}
+
+// Lists where a route enters each cell, except that it starts at a center.
+fn descend(front: Front, owners: [Int], start: Size) -> List<Visit> {
+  proved require can_trace(front, owners) and front.has_settled(start)
+  claim terminates
+  claim is_descent(result, front, owners, start)
+  claim front.upwind(result[result.size - 1].index).is_start()
+
+  var visit = Visit { index: start, cell: front.grid.cell(start), offset: center }
+  var visits: List<Visit> = [visit]
+  while next_visit(front, owners, visit) is some(next) {
+    invariant is_descent(visits, front, owners, start) and identical(visits[visits.size - 1], visit)
+    decreases front.rank(visit.index)
+
+    visits.push(next)
+    visit = next
+  }
+
+  visits
+}
+
+// Crosses a cell to an upwind neighbor with the same label. Only a source has none.
+fn next_visit(front: Front, owners: [Int], visit: Visit) -> Visit? {
+  proved require can_trace(front, owners) and visit.is_on(front)
+  claim (result is none) == front.upwind(visit.index).is_start()
+  claim if result is some(next) {
+    next.is_on(front)
+      and front.is_downhill(visit.index, next.index)
+      and owners[next.index] == owners[visit.index]
+  }
+
+  (index, entry) = (visit.index, visit.offset)
+  upwind = front.upwind(index)
+  (in_row, in_column) = (index + upwind.x, index + upwind.y * front.grid.columns)
+  may_use_row = upwind.x != 0 and owners[in_row] == owners[index]
+  may_use_column = upwind.y != 0 and owners[in_column] == owners[index]
+  if not may_use_row and not may_use_column { return none }
+
+  uses_row = may_use_row and (not may_use_column or meets_row_neighbor_first(entry, upwind))
+  exit = exit_point(entry, upwind, uses_row)
+  next = if uses_row { in_row } else { in_column }
+  offset = if uses_row { Offset { ..exit, x: -exit.x } } else { Offset { ..exit, y: -exit.y } }
+  Visit { index: next, cell: front.grid.cell(next), offset }
+}
+
+// Smooths a descent, and ends it at its last cell's center.
+fn waypoints(grid: Grid, take visits: List<Visit>) -> List<Waypoint> {
+  proved require visits.size > 0 and identical(visits[0].offset, center)
+  claim result.size == (old visits).size
+  claim every at, point in result { point.cell == (old visits)[at].cell }
+
+  visits[visits.size - 1].offset = center
   ease(edit visits)
   visits.map(visit => {
     position = visit.offset_from(Cell(0, 0))
-    Waypoint { cell: visit.cell, x: position.x * front.grid.dx, y: position.y * front.grid.dy }
+    Waypoint { cell: visit.cell, x: position.x * grid.dx, y: position.y * grid.dy }
   })
-}
-
-// Lists where a route enters each cell, except that it starts and ends at a center.
-fn descend(front: Front, owners: [Int], start: Size) -> List<Visit> {
-  var visits = List<Visit>(), index: Size = start, entry = center
-  loop {
-    cell = front.grid.cell(index)
-    upwind = front.upwind(index)
-    (in_row, in_column) = (index + upwind.x, index + upwind.y * front.grid.columns)
-    may_use_row = upwind.x != 0 and owners[in_row] == owners[index]
-    may_use_column = upwind.y != 0 and owners[in_column] == owners[index]
-
-    // Every cell but a source has its label from one of those two.
-    if not may_use_row and not may_use_column {
-      visits.push(Visit { cell, offset: center })
-      return visits
-    }
-
-    visits.push(Visit { cell, offset: entry })
-    uses_row = may_use_row and (not may_use_column or meets_row_neighbor_first(entry, upwind))
-    exit = exit_point(entry, upwind, uses_row)
-    index = if uses_row { in_row } else { in_column }
-    entry = if uses_row { Offset { ..exit, x: -exit.x } } else { Offset { ..exit, y: -exit.y } }
-  }
 }
 
 // A route's progress across a cell on one axis: how far it is from the side that it's heading for,
@@ -96,8 +128,14 @@ fn exit_point(entry: Offset, upwind: Upwind, uses_row: Bool) -> Offset {
 // Draws each point toward the middle of those beside it, as far as its cell allows. This rounds off
 // the hook that a route has near a source, where the front is too curved for the grid.
 fn ease(edit visits: [Visit]) {
+  claim is_eased(visits, old visits)
+
   for _ in 0..easing_rounds {
+    invariant is_eased(visits, old visits)
+
     for at in 1..visits.size - 1 {
+      invariant is_eased(visits, old visits)
+
       before = visits[at - 1].offset_from(visits[at].cell)
       after = visits[at + 1].offset_from(visits[at].cell)
       visits[at].offset = Offset {
