@@ -115,3 +115,36 @@ pub proof fn limit_changes_no_time(
     marching.longer_spread_extends(grid, speeds, seeds, short, long)
   }
 }
+
+// Those cells have exactly the same labels and routes too, and are settled in the same order.
+pub proof fn limit_changes_nothing_else(
+  grid: Grid,
+  speeds: [F64],
+  sources: [Source],
+  short: F64,
+  long: F64,
+  cell: Cell,
+) {
+  require short <= long
+  claim if march(grid, speeds, sources, short) returns partial
+      and march(grid, speeds, sources, long) returns full
+      and partial.time(cell) is not none {
+    partial.label(cell) == full.label(cell) and identical(partial.route(cell), full.route(cell))
+  }
+
+  claim if march(grid, speeds, sources, short) returns partial
+      and march(grid, speeds, sources, long) returns full {
+    partial.order().is_prefix_of(full.order())
+  }
+
+  if march(grid, speeds, sources, short) returns partial
+      and march(grid, speeds, sources, long) returns full
+      and seeds_of(grid, speeds, sources) returns seeds {
+    labels = sources.map(source => source.label)
+    marching.longer_spread_extends(grid, speeds, seeds, short, long)
+    labeling.owners_are_kept(partial.front, full.front, seeds, labels, partial.owners, full.owners)
+    if grid.index(cell) is some(index) and partial.front.has_settled(index) {
+      routing.route_is_kept(partial.front, full.front, partial.owners, full.owners, index)
+    }
+  }
+}

@@ -108,3 +108,60 @@ proof fn first_stake_has_seed(front: Front, seeds: [Seed], labels: [Int], index:
 
   if from < seeds.size { first_stake_has_seed(front, seeds, labels, index, from + 1) }
 }
+
+// Settling more cells changes no label.
+pub proof fn owners_are_kept(
+  partial: Front,
+  full: Front,
+  seeds: [Seed],
+  labels: [Int],
+  before: [Int],
+  after: [Int],
+) {
+  require partial.is_traceable() and full.is_traceable() and full.extends(partial)
+  require are_owners(before, partial, seeds, labels) and are_owners(after, full, seeds, labels)
+  claim every index in 0..partial.grid.cell_count {
+    if partial.has_settled(index) { before[index] == after[index] }
+  } by {
+    stake_is_kept(partial, full, seeds, labels, index)
+  }
+}
+
+proof fn stake_is_kept(partial: Front, full: Front, seeds: [Seed], labels: [Int], index: Int) {
+  require partial.is_traceable() and full.is_traceable() and full.extends(partial)
+  require partial.has_settled(index)
+  claim identical(stake_of(partial, seeds, labels, index), stake_of(full, seeds, labels, index))
+  decreases partial.rank(index)
+
+  upwind = partial.upwind(index)
+  prove identical(full.upwind(index), upwind)
+  prove partial.points_downhill(index, upwind) and full.points_downhill(index, upwind)
+  first_stake_is_kept(partial, full, seeds, labels, index, 0)
+  if upwind.x != 0 {
+    stake_is_kept(partial, full, seeds, labels, index + upwind.x)
+  }
+
+  if upwind.y != 0 {
+    stake_is_kept(partial, full, seeds, labels, index + upwind.y * partial.grid.columns)
+  }
+}
+
+proof fn first_stake_is_kept(
+  partial: Front,
+  full: Front,
+  seeds: [Seed],
+  labels: [Int],
+  index: Int,
+  from: Int,
+) {
+  require full.extends(partial) and partial.has_settled(index)
+  claim identical(
+    first_stake(partial, seeds, labels, index, from),
+    first_stake(full, seeds, labels, index, from),
+  )
+  decreases seeds.size - from
+
+  if from < seeds.size {
+    first_stake_is_kept(partial, full, seeds, labels, index, from + 1)
+  }
+}

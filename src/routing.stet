@@ -40,12 +40,14 @@ fn descend(front: Front, owners: [Int], start: Size) -> List<Visit> {
   proved require can_trace(front, owners) and front.has_settled(start)
   claim terminates
   claim is_descent(result, front, owners, start)
+  claim is_stepped(result, front, owners)
   claim front.upwind(result[result.size - 1].index).is_start()
 
   var visit = Visit { index: start, cell: front.grid.cell(start), offset: center }
   var visits: List<Visit> = [visit]
   while next_visit(front, owners, visit) is some(next) {
     invariant is_descent(visits, front, owners, start) and identical(visits[visits.size - 1], visit)
+    invariant is_stepped(visits, front, owners)
     decreases front.rank(visit.index)
 
     visits.push(next)

@@ -1,4 +1,4 @@
-// The terms that the claims about a route are written in.
+// The terms that the claims about a route are written in, and why a limit changes no route.
 
 part of routing
 
@@ -38,4 +38,47 @@ spec fn is_descent(visits: [Visit], front: Front, owners: [Int], start: Int) -> 
 
 spec fn is_eased(visits: [Visit], before: [Visit]) -> Bool {
   visits.size == before.size and every at, visit in visits { visit.cell == before[at].cell }
+}
+
+// Each visit is the one that follows from the visit before.
+spec fn is_stepped(visits: [Visit], front: Front, owners: List<Int>) -> Bool {
+  can_trace(front, owners) and every at in 1..visits.size {
+    visits[at - 1].is_on(front)
+      and identical(next_visit(front, owners, visits[at - 1]), some(visits[at]))
+  }
+}
+
+// Settling more cells changes no route, since each step only reads cells that were settled before.
+pub proof fn route_is_kept(
+  partial: Front,
+  full: Front,
+  before: List<Int>,
+  after: List<Int>,
+  start: Size,
+) {
+  require can_trace(partial, before) and can_trace(full, after) and full.extends(partial)
+  require every index in 0..partial.grid.cell_count {
+    if partial.has_settled(index) { before[index] == after[index] }
+  }
+
+  require partial.has_settled(start)
+  claim if route(partial, before, start) returns a and route(full, after, start) returns b {
+    identical(a, b)
+  }
+
+  prove every visit: Visit {
+    if visit.is_on(partial) {
+      visit.is_on(full)
+        and identical(next_visit(partial, before, visit), next_visit(full, after, visit))
+    }
+  } by {
+    prove identical(full.upwind(visit.index), partial.upwind(visit.index))
+    prove partial.points_downhill(visit.index, partial.upwind(visit.index))
+  }
+
+  if descend(partial, before, start) returns a and descend(full, after, start) returns b {
+    prove every at in 0..min(a.size, b.size) { identical(a[at], b[at]) }
+    prove a.size == b.size
+    prove identical(a, b)
+  }
 }
