@@ -142,6 +142,9 @@ pub fn Arrivals.route(self, cell: Cell) -> List<Waypoint>? {
   claim (result is none) == (@time(cell) is none)
   claim if result is some(route) { route.size > 0 and route[0].cell == cell }
 
+  // It runs from center to center, and each waypoint is in the cell that it names.
+  claim if result is some(route) { routing.are_placed(route, @front.grid) }
+
   // It keeps to cells with the same label.
   claim if result is some(route) {
     every point in route { @label(point.cell) == @label(cell) }

@@ -129,7 +129,14 @@ pub proof fn limit_changes_nothing_else(
   claim if march(grid, speeds, sources, short) returns partial
       and march(grid, speeds, sources, long) returns full
       and partial.time(cell) is not none {
-    partial.label(cell) == full.label(cell) and identical(partial.route(cell), full.route(cell))
+    partial.label(cell) == full.label(cell)
+  }
+
+  claim if march(grid, speeds, sources, short) returns partial
+      and march(grid, speeds, sources, long) returns full
+      and partial.route(cell) returns some(route)
+      and full.route(cell) returns full_route {
+    identical(full_route, some(route))
   }
 
   claim if march(grid, speeds, sources, short) returns partial

@@ -16,8 +16,10 @@ pub data Waypoint { cell: Cell, x: F64, y: F64 }
 
 // How far a point is from its cell's center, in cells. The sides are at -0.5 and 0.5.
 type Offset { x: F64, y: F64 }
+  claim -0.5 <= @x <= 0.5 and -0.5 <= @y <= 0.5
 
 type Visit { index: Size, cell: Cell, offset: Offset }
+  claim Size.of(@cell.column) is not none and Size.of(@cell.row) is not none
 
 const center = Offset { x: 0.0, y: 0.0 }
 
@@ -30,7 +32,7 @@ const easing_rounds = 16
 // Returns a waypoint in each cell from a settled one to a source with its label.
 pub fn route(front: Front, owners: [Int], start: Size) -> List<Waypoint> {
   proved require can_trace(front, owners) and front.has_settled(start)
-  claim is_route(result, front, owners, start)
+  claim is_route(result, front, owners, start) and are_placed(result, front.grid)
 
   waypoints(front.grid, descend(front, owners, start))
 }
@@ -86,13 +88,29 @@ fn waypoints(grid: Grid, take visits: List<Visit>) -> List<Waypoint> {
   proved require visits.size > 0 and identical(visits[0].offset, center)
   claim result.size == (old visits).size
   claim every at, point in result { point.cell == (old visits)[at].cell }
+  claim are_placed(result, grid)
 
   visits[visits.size - 1].offset = center
   ease(edit visits)
-  visits.map(visit => {
-    position = visit.offset_from(Cell(0, 0))
-    Waypoint { cell: visit.cell, x: position.x * grid.dx, y: position.y * grid.dy }
-  })
+  visits.map(visit => visit.waypoint(grid))
+}
+
+fn Visit.waypoint(self, grid: Grid) -> Waypoint {
+  claim result.cell == @cell and result.is_in_cell(grid)
+  claim if identical(@offset, center) { result.is_centered(grid) }
+
+  x = coordinate(@cell.column, @offset.x, grid.dx)
+  y = coordinate(@cell.row, @offset.y, grid.dy)
+  Waypoint { cell: @cell, x, y }
+}
+
+fn coordinate(position: Size, offset: F64, spacing: F64) -> F64 {
+  proved require -0.5 <= offset <= 0.5 and spacing > 0.0 and spacing.is_finite()
+  claim (F64(position) - 0.5) * spacing <= result <= (F64(position) + 0.5) * spacing
+  claim if offset == 0.0 { result == F64(position) * spacing }
+
+  prove F64(position) - 0.5 == F64(position) + -0.5
+  (F64(position) + offset) * spacing
 }
 
 // A route's progress across a cell on one axis: how far it is from the side that it's heading for,
@@ -109,7 +127,13 @@ fn Approach.ends_before(self, other: Approach) -> Bool { @gap * other.rate < oth
 
 // Returns the gap that's left when `other` ends. One that ends first slides along its side.
 fn Approach.gap_after(self, other: Approach) -> F64 {
-  if other.ends_before(self) { @gap - other.gap * @rate / other.rate } else { 0.0 }
+  claim if @gap >= 0.0 { 0.0 <= result <= @gap }
+
+  if not other.ends_before(self) { return 0.0 }
+  left = @gap - other.gap * @rate / other.rate
+
+  // Rounding mustn't carry the route past either side.
+  if left > 0.0 { min(left, @gap) } else { 0.0 }
 }
 
 fn meets_row_neighbor_first(entry: Offset, upwind: Upwind) -> Bool {
@@ -138,19 +162,21 @@ fn ease(edit visits: [Visit]) {
     for at in 1..visits.size - 1 {
       invariant is_eased(visits, old visits)
 
-      before = visits[at - 1].offset_from(visits[at].cell)
-      after = visits[at + 1].offset_from(visits[at].cell)
+      (x_before, y_before) = visits[at - 1].seen_from(visits[at])
+      (x_after, y_after) = visits[at + 1].seen_from(visits[at])
       visits[at].offset = Offset {
-        x: ((before.x + after.x) / 2.0).clamp(-max_offset, max_offset),
-        y: ((before.y + after.y) / 2.0).clamp(-max_offset, max_offset),
+        x: ((x_before + x_after) / 2.0).clamp(-max_offset, max_offset),
+        y: ((y_before + y_after) / 2.0).clamp(-max_offset, max_offset),
       }
     }
   }
 }
 
-fn Visit.offset_from(self, origin: Cell) -> Offset {
-  Offset {
-    x: F64(@cell.column - origin.column) + @offset.x,
-    y: F64(@cell.row - origin.row) + @offset.y,
-  }
+// Returns how far the point is from the center of another's cell, in cells.
+fn Visit.seen_from(self, other: Visit) -> (F64, F64) {
+  claim result.0.is_finite() and result.1.is_finite()
+
+  x = F64(@cell.column - other.cell.column) + @offset.x
+  y = F64(@cell.row - other.cell.row) + @offset.y
+  (x, y)
 }

@@ -21,6 +21,24 @@ pub spec fn is_route(points: [Waypoint], front: Front, owners: [Int], start: Int
   }
 }
 
+// Each point is in the cell that it names, and the two ends are at their cells' centers.
+pub spec fn are_placed(points: [Waypoint], grid: Grid) -> Bool {
+  points.size > 0
+    and points[0].is_centered(grid)
+    and points[points.size - 1].is_centered(grid)
+    and every point in points { point.is_in_cell(grid) }
+}
+
+spec fn Waypoint.is_centered(self, grid: Grid) -> Bool {
+  @x == F64(@cell.column) * grid.dx and @y == F64(@cell.row) * grid.dy
+}
+
+spec fn Waypoint.is_in_cell(self, grid: Grid) -> Bool {
+  (column, row) = (F64(@cell.column), F64(@cell.row))
+  (column - 0.5) * grid.dx <= @x <= (column + 0.5) * grid.dx
+    and (row - 0.5) * grid.dy <= @y <= (row + 0.5) * grid.dy
+}
+
 spec fn Visit.is_on(self, front: Front) -> Bool {
   front.has_settled(@index) and front.grid.index(@cell) == @index
 }
@@ -36,8 +54,13 @@ spec fn is_descent(visits: [Visit], front: Front, owners: [Int], start: Int) -> 
     and every at in 1..visits.size { front.is_downhill(visits[at - 1].index, visits[at].index) }
 }
 
+// The ends stay where they were, and the other points stay in their cells.
 spec fn is_eased(visits: [Visit], before: [Visit]) -> Bool {
-  visits.size == before.size and every at, visit in visits { visit.cell == before[at].cell }
+  visits.size == before.size
+    and (visits.size == 0
+      or (identical(visits[0], before[0])
+        and identical(visits[visits.size - 1], before[visits.size - 1])))
+    and every at, visit in visits { visit.cell == before[at].cell }
 }
 
 // Each visit is the one that follows from the visit before.
