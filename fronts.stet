@@ -172,6 +172,31 @@ pub fn Arrivals.route(self, cell: Cell) -> List<Waypoint>? {
 // infinite, with its sign, if it's over `limit` or there's no outline.
 pub fn signed_distances(grid: Grid, levels: [F64], limit: F64 = F64.infinity()) -> List<F64>
     fails Problem {
+  // Bad input is refused, and good input only if a distance overflows.
+  claim if levels.size == grid.cell_count and outlines.are_levels(levels) and not limit.is_nan() {
+    succeeds or (limit == F64.infinity() and fails :overflow(_))
+  } else {
+    fails
+  }
+
+  // A distance is never on the wrong side of the outline, and is infinite if it's over the limit.
+  claim if succeeds {
+    result.size == levels.size and every index, distance in result {
+      (if levels[index] < 0.0 { distance <= 0.0 } else { distance >= 0.0 })
+        and (distance.abs() <= limit or distance.abs() == F64.infinity())
+    }
+  }
+
+  // A cell whose level is zero is on the outline.
+  claim if succeeds and limit >= 0.0 {
+    every index, level in levels {
+      if level == 0.0 { result[index] == 0.0 }
+    }
+  }
+
+  // If the levels cross zero on the way to a neighbor, the outline is no farther than that.
+  claim if succeeds { outlines.are_within_crossings(result, grid, levels, limit) }
+
   if levels.size != grid.cell_count { fail :wrong_count(grid.cell_count, levels.size) }
   if levels.find_where(level => not level.is_finite()) is some(index) {
     fail :bad_level(grid.cell(index))

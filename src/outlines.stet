@@ -3,28 +3,41 @@
 // The levels are taken to change evenly from each cell's center to its neighbor's, which says where
 // they cross zero. In each square of four centers, the outline joins each such zero to the next.
 
+part outlines_rules
+
 import ./grids { Cell, Grid }
 import ./marching { Seed }
 import ./problems { Problem }
-import ./stencils { altitude }
+import ./stencils { altitude, is_positive }
 
 // Returns each cell's distance from where the levels cross zero, with the sign of its level.
 pub fn signed_distances(grid: Grid, levels: [F64], limit: F64) -> List<F64> fails Problem {
   require levels.size == grid.cell_count and not limit.is_nan()
+  proved require are_levels(levels)
+  claim if succeeds { are_within_crossings(result, grid, levels, limit) }
 
   // One march serves both sides, since a front that crosses the outline finds a seed there already.
-  speeds = List.filled(grid.cell_count, 1.0)
-  front = marching.spread(grid, speeds, outline_seeds(grid, levels), limit)
+  front = marching.spread(grid, unit_speeds(grid), outline_seeds(grid, levels), limit)
   List.filled_by(grid.cell_count, index => {
     distance = front.time(index) else F64.infinity()
     if levels[index] < 0.0 { -distance } else { distance }
   })
 }
 
+fn unit_speeds(grid: Grid) -> List<F64> { List.filled(grid.cell_count, 1.0) }
+
 // Returns a seed for each cell that's on the outline, or has it between itself and a neighbor.
 fn outline_seeds(grid: Grid, levels: [F64]) -> List<Seed> {
+  require levels.size == grid.cell_count
+  proved require are_levels(levels)
+  claim every seed in result { seed.index < levels.size and seed.time >= 0.0 }
+  claim has_zeros(result, levels) and has_crossings(result, grid, levels, levels.size)
+
   var seeds = List<Seed>()
   for index in 0..levels.size {
+    invariant every seed in seeds { seed.index < levels.size and seed.time >= 0.0 }
+    invariant has_zeros(seeds, levels[..index]) and has_crossings(seeds, grid, levels, index)
+
     if first_distance(grid, levels, index) is some(time) { seeds.push(Seed { index, time }) }
   }
 
@@ -33,6 +46,16 @@ fn outline_seeds(grid: Grid, levels: [F64]) -> List<Seed> {
 
 // Returns the distance to a point of the outline, if that's no farther than one of the neighbors.
 inline fn first_distance(grid: Grid, levels: [F64], index: Size) -> F64? {
+  require levels.size == grid.cell_count and index < levels.size
+  proved require are_levels(levels)
+  claim if result is some(distance) { distance >= 0.0 and distance.is_finite() }
+  claim if levels[index] == 0.0 { result == 0.0 }
+  claim every other in 0..levels.size {
+    if crossing(grid, levels, index, other) is some(zero) {
+      result is some(distance) and distance <= zero
+    }
+  }
+
   level = levels[index]
   if level == 0.0 { return 0.0 }
 
@@ -47,6 +70,14 @@ inline fn first_distance(grid: Grid, levels: [F64], index: Size) -> F64? {
   in_row = min(zero_toward(level, left, grid.dx), zero_toward(level, right, grid.dx))
   in_column = min(zero_toward(level, above, grid.dy), zero_toward(level, below, grid.dy))
   straight = min(in_row, in_column)
+  prove every other in 0..levels.size {
+    if crossing(grid, levels, index, other) is some(zero) { straight <= zero }
+  } by {
+    cases other == index - grid.columns
+    cases other == index + grid.columns
+    cases other == index - 1
+  }
+
   square = likeliest_square(grid, cell, Slope(left, level, right), Slope(above, level, below))
   slanted = distance_in_square(grid, levels, square, cell)
   if slanted < straight { slanted } else { straight }
@@ -58,6 +89,13 @@ fn is_same_side(level: F64, other: F64) -> Bool {
 
 // Returns the distance to the zero between a cell and its neighbor, or infinity if there's none.
 fn zero_toward(level: F64, neighbor: F64, spacing: F64) -> F64 {
+  proved require level.is_finite()
+    and level != 0.0
+    and neighbor.is_finite()
+    and is_positive(spacing)
+  claim result >= 0.0 and (is_same_side(level, neighbor) or result <= spacing)
+  claim is_same_side(level, neighbor) or identical(result, 1.0 / (1.0 - neighbor / level) * spacing)
+
   if is_same_side(level, neighbor) { return F64.infinity() }
   cells_to_zero(level, neighbor) * spacing
 }
@@ -105,6 +143,9 @@ const corners = [(0, 0), (1, 0), (1, 1), (0, 1), (0, 0)]
 
 // Returns how far a cell is from the outline's part in a square, or infinity if there's none.
 fn distance_in_square(grid: Grid, levels: [F64], square: Square, from: Cell) -> F64 {
+  proved require grid.index(from) is not none
+  claim result >= 0.0
+
   Cell { column, row } = square.corner
   if not (0 <= column < grid.columns - 1 and 0 <= row < grid.rows - 1) { return F64.infinity() }
 
@@ -123,6 +164,8 @@ fn distance_in_square(grid: Grid, levels: [F64], square: Square, from: Cell) -> 
 
   var nearest = F64.infinity()
   for at in 0..count {
+    invariant nearest >= 0.0
+
     distance = distance_to_segment(zeros[at], zeros[if at == 0 { count - 1 } else { at - 1 }])
     if distance < nearest { nearest = distance }
   }
@@ -140,7 +183,13 @@ fn zero_before(level: F64, next: F64) -> F64? {
 fn distance_to_segment(start: Point, end: Point) -> F64 {
   length = (end.x - start.x).hypot(end.y - start.y)
   (cosine, sine) = ((end.x - start.x) / length, (end.y - start.y) / length)
-  if not (start.x * cosine + start.y * sine < 0.0) { return start.x.hypot(start.y) }
-  if not (end.x * cosine + end.y * sine > 0.0) { return end.x.hypot(end.y) }
-  (start.x * sine - start.y * cosine).abs()
+  signed = if not (start.x * cosine + start.y * sine < 0.0) {
+    start.x.hypot(start.y)
+  } else if not (end.x * cosine + end.y * sine > 0.0) {
+    end.x.hypot(end.y)
+  } else {
+    start.x * sine - start.y * cosine
+  }
+
+  signed.abs()
 }
