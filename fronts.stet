@@ -2,10 +2,14 @@
 
 pub module
 
+// Every index, sum and loop in the package has to be proved safe.
+must not panic
+must terminate
+
 part proved
 
 import ./src/grids
-import ./src/labeling
+import ./src/labeling { Label }
 import ./src/marching { Front, Seed }
 import ./src/outlines
 import ./src/problems
@@ -31,9 +35,11 @@ pub fn march(grid: Grid, speeds: [F64], sources: [Source], limit: F64 = F64.infi
     fails Problem {
   claim terminates
 
-  // Good input is only refused if a time overflows, which a finite limit rules out.
+  // Bad input is refused, and good input only if a time overflows, which a finite limit rules out.
   claim if is_good_input(grid, speeds, sources) and not limit.is_nan() {
     succeeds or (limit == F64.infinity() and fails :overflow(_))
+  } else {
+    fails
   }
 
   // Cells are settled once each, in nondecreasing time.
@@ -106,7 +112,7 @@ pub fn march(grid: Grid, speeds: [F64], sources: [Source], limit: F64 = F64.infi
   if limit.is_nan() { fail :bad_limit }
   seeds = seeds_of(grid, speeds, sources)
   front = marching.spread(grid, speeds, seeds, limit)
-  owners = labeling.owners(front, seeds, sources.map(source => source.label))
+  owners = labeling.owners(front, seeds, labels_of(sources))
   Arrivals { front, owners }
 }
 
@@ -127,6 +133,8 @@ pub fn Arrivals.labels(self) -> List<Int?> {
 }
 
 fn Arrivals.label_at(self, index: Size) -> Int? {
+  require index < @front.grid.cell_count
+
   if @front.is_settled(index) { @owners[index] } else { none }
 }
 
@@ -214,6 +222,7 @@ fn check_speeds(grid: Grid, speeds: [F64]) fails Problem {
 }
 
 fn seeds_of(grid: Grid, speeds: [F64], sources: [Source]) -> List<Seed> fails Problem {
+  require speeds.size == grid.cell_count
   claim if succeeds { are_seeds_of(result, grid, speeds, sources) }
 
   var seeds = List<Seed>()
@@ -228,6 +237,8 @@ fn seeds_of(grid: Grid, speeds: [F64], sources: [Source]) -> List<Seed> fails Pr
 
   seeds
 }
+
+fn labels_of(sources: [Source]) -> List<Label> { sources.map(source => Label(source.label)) }
 
 spec fn is_good_input(grid: Grid, speeds: [F64], sources: [Source]) -> Bool {
   speeds.size == grid.cell_count and marching.are_speeds(speeds) and every source in sources {

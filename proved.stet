@@ -52,7 +52,7 @@ pub proof fn label_is_a_started_source(
       and seeds_of(grid, speeds, sources) returns seeds
       and grid.index(cell) is some(index)
       and arrivals.front.has_settled(index) {
-    labels = sources.map(source => source.label)
+    labels = labels_of(sources)
     labeling.label_has_started(arrivals.front, seeds, labels, arrivals.owners, index)
   }
 }
@@ -86,7 +86,7 @@ pub proof fn route_is_open_to_its_source(
       and seeds_of(grid, speeds, sources) returns seeds
       and arrivals.route(cell) returns some(route)
       and grid.index(route[route.size - 1].cell) is some(end) {
-    labels = sources.map(source => source.label)
+    labels = labels_of(sources)
     labeling.start_has_its_label(arrivals.front, seeds, labels, arrivals.owners, end)
   }
 }
@@ -147,7 +147,7 @@ pub proof fn limit_changes_nothing_else(
   if march(grid, speeds, sources, short) returns partial
       and march(grid, speeds, sources, long) returns full
       and seeds_of(grid, speeds, sources) returns seeds {
-    labels = sources.map(source => source.label)
+    labels = labels_of(sources)
     marching.longer_spread_extends(grid, speeds, seeds, short, long)
     labeling.owners_are_kept(partial.front, full.front, seeds, labels, partial.owners, full.owners)
     if grid.index(cell) is some(index) and partial.front.has_settled(index) {

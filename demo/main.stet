@@ -39,12 +39,13 @@ fn meters_per_minute(cell: Cell) -> F64 {
 }
 
 fn is_cliff(cell: Cell) -> Bool {
-  (cell.column is 21..=22 and cell.row < 13) or cell.column - 2 * cell.row is 60..=61
+  slant = F64(cell.column) - 2.0 * F64(cell.row)
+  (cell.column is 21..=22 and cell.row < 13) or 60.0 <= slant <= 61.0
 }
 
 // This is negative inside the marsh, which is a circle 500 meters in radius.
 fn marsh_level(cell: Cell) -> F64 {
-  (x, y) = (F64(cell.column - 50) / 10.0, F64(cell.row - 11) / 5.0)
+  (x, y) = ((F64(cell.column) - 50.0) / 10.0, (F64(cell.row) - 11.0) / 5.0)
   x * x + y * y - 1.0
 }
 

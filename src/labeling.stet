@@ -8,6 +8,9 @@ part labeling_rules
 
 import ./marching { Front, Seed }
 
+// This is any Int. The range is for proofs, in which an Int has no limit.
+pub type Label = Int where Int.min_value() <= it <= Int.max_value()
+
 // `share` is from a half, on a border, to 1, far from any. The rest is put down to `rival`, the
 // label across that border, so that a third label that comes near isn't credited with it.
 type Stake { label: Int, share: F32, rival: Int }
@@ -16,7 +19,7 @@ fn Stake.new(label: Int) -> Stake { Stake { label, share: 1.0, rival: 0 } }
 
 // Returns a label for each cell, which means nothing unless the cell is settled. `labels` has one
 // for each seed.
-pub fn owners(front: Front, seeds: [Seed], labels: [Int]) -> List<Int> {
+pub fn owners(front: Front, seeds: [Seed], labels: [Label]) -> List<Int> {
   require labels.size == seeds.size
   proved require front.is_traceable() and front.keeps_up_with(seeds)
   claim are_owners(result, front, seeds, labels)
@@ -51,7 +54,7 @@ pub fn owners(front: Front, seeds: [Seed], labels: [Int]) -> List<Int> {
 }
 
 // Returns a stake for each cell, which has a seed's label wherever one set the cell's time.
-fn first_stakes(front: Front, seeds: [Seed], labels: [Int]) -> List<Stake> {
+fn first_stakes(front: Front, seeds: [Seed], labels: [Label]) -> List<Stake> {
   require labels.size == seeds.size
   proved require front.keeps_up_with(seeds)
   claim result.size == front.grid.cell_count

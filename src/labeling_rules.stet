@@ -2,7 +2,7 @@
 
 part of labeling
 
-pub spec fn are_owners(owners: [Int], front: Front, seeds: [Seed], labels: [Int]) -> Bool {
+pub spec fn are_owners(owners: [Int], front: Front, seeds: [Seed], labels: [Label]) -> Bool {
   owners.size == front.grid.cell_count and every index, owner in owners {
     if front.has_settled(index) { owner == stake_of(front, seeds, labels, index).label }
   }
@@ -23,7 +23,7 @@ pub spec fn follow_the_front(owners: [Int], front: Front) -> Bool {
 spec fn first_stake(
   front: Front,
   seeds: [Seed],
-  labels: [Int],
+  labels: [Label],
   index: Int,
   position: Int,
 ) -> Stake {
@@ -34,7 +34,7 @@ spec fn first_stake(
   first_stake(front, seeds, labels, index, position + 1)
 }
 
-spec fn stake_of(front: Front, seeds: [Seed], labels: [Int], index: Int) -> Stake {
+spec fn stake_of(front: Front, seeds: [Seed], labels: [Label], index: Int) -> Stake {
   decreases front.rank(index)
 
   if not front.has_settled(index) { return Stake(0) }
@@ -56,7 +56,7 @@ spec fn stake_of(front: Front, seeds: [Seed], labels: [Int], index: Int) -> Stak
 pub proof fn label_has_started(
   front: Front,
   seeds: [Seed],
-  labels: [Int],
+  labels: [Label],
   owners: [Int],
   index: Size,
 ) {
@@ -82,7 +82,7 @@ pub proof fn label_has_started(
 pub proof fn start_has_its_label(
   front: Front,
   seeds: [Seed],
-  labels: [Int],
+  labels: [Label],
   owners: [Int],
   index: Size,
 ) {
@@ -95,7 +95,7 @@ pub proof fn start_has_its_label(
   first_stake_has_seed(front, seeds, labels, index, 0)
 }
 
-proof fn first_stake_has_seed(front: Front, seeds: [Seed], labels: [Int], index: Int, from: Int) {
+proof fn first_stake_has_seed(front: Front, seeds: [Seed], labels: [Label], index: Int, from: Int) {
   require labels.size == seeds.size and 0 <= from
   claim if any at in from..seeds.size { front.starts_from(seeds[at], index) } {
     any at in from..seeds.size {
@@ -114,7 +114,7 @@ pub proof fn owners_are_kept(
   partial: Front,
   full: Front,
   seeds: [Seed],
-  labels: [Int],
+  labels: [Label],
   before: [Int],
   after: [Int],
 ) {
@@ -127,7 +127,7 @@ pub proof fn owners_are_kept(
   }
 }
 
-proof fn stake_is_kept(partial: Front, full: Front, seeds: [Seed], labels: [Int], index: Int) {
+proof fn stake_is_kept(partial: Front, full: Front, seeds: [Seed], labels: [Label], index: Int) {
   require partial.is_traceable() and full.is_traceable() and full.extends(partial)
   require partial.has_settled(index)
   claim identical(stake_of(partial, seeds, labels, index), stake_of(full, seeds, labels, index))
@@ -150,7 +150,7 @@ proof fn first_stake_is_kept(
   partial: Front,
   full: Front,
   seeds: [Seed],
-  labels: [Int],
+  labels: [Label],
   index: Int,
   from: Int,
 ) {

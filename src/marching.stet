@@ -30,7 +30,7 @@ pub type Front {
   pub readonly order: List<Size>,
   slots: List<Slot>,
   queue: Heap<Entry>,
-} where slots.size == grid.cell_count
+} where slots.size == grid.cell_count and order.size <= grid.cell_count
 
 // Settles every cell that the front reaches at or before `limit`.
 pub fn spread(grid: Grid, speeds: [F64], seeds: [Seed], limit: F64) -> Front fails Problem {
@@ -62,7 +62,7 @@ pub fn spread(grid: Grid, speeds: [F64], seeds: [Seed], limit: F64) -> Front fai
     invariant front.floods(seeds, speeds)
     invariant front.leads_back() and front.keeps_up_with(seeds) and front.starts_at(seeds)
     invariant identical(run(front, speeds, stencils, limit), run(start, speeds, stencils, limit))
-    decreases (front.unsettled_count(), front.queue.size)
+    decreases (front.grid.cell_count - front.order.size, front.queue.size)
 
     index = entry.index
     spec before = front
@@ -141,7 +141,15 @@ fn Front.advanced(take self, speeds: [F64], stencils: Stencils) -> Front? {
   proved require @can_advance(speeds)
   claim if result is none { (old self).next_time() == F64.infinity() }
   claim if result is some(next) { next.is_sound(speeds) and next.has_entries() }
-  claim if result is some(next) { next.extends(old self) and next.has_less_left(old self) }
+  claim if result is some(next) { next.extends(old self) }
+
+  // It settles a cell or shortens the queue, which is why a march ends.
+  claim if result is some(next) { next.grid.cell_count == old @grid.cell_count }
+  claim if result is some(next) and old @queue.size > 0 {
+    next.order.size > old @order.size
+      or (next.order.size == old @order.size and next.queue.size < old @queue.size)
+  }
+
   claim if result is some(next) { next.improves_on(old self) }
   claim if result is some(next) and (old self).leads_back() { next.leads_back() }
   claim if result is some(next) {
@@ -180,6 +188,7 @@ fn Front.settle(edit self, index: Size, speeds: [F64], stencils: Stencils) {
     and @slots[index].time.is_finite()
   proved require @is_waiting_for(@slots[index].time)
   claim identical(@grid, old @grid) and @is_sound(speeds) and @has_entries()
+  claim @order.size == old @order.size + 1
   claim @order == old @order + [index] and @extends(old self)
   claim @slots[index].time == (old @slots)[index].time
   claim @improves_on(old self)
@@ -193,6 +202,8 @@ fn Front.settle(edit self, index: Size, speeds: [F64], stencils: Stencils) {
       == ((old self).is_touched(other)
         or (@grid.are_neighbors(index, other) and speeds[other] > 0.0))
   }
+
+  proof pigeonhole_in_range(@order + [index], settled => settled, 0, @grid.cell_count)
 
   @slots[index].stage = :settled
   @order.push(index)

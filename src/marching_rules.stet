@@ -222,12 +222,7 @@ spec fn Front.has_passed(self, limit: F64) -> Bool {
   }
 }
 
-spec fn Front.unsettled_count(self) -> Int { @slots.count(slot => slot.stage is not :settled) }
-
-spec fn Front.has_less_left(self, before: Front) -> Bool {
-  @unsettled_count() < before.unsettled_count()
-    or (@unsettled_count() == before.unsettled_count() and @queue.size < before.queue.size)
-}
+spec fn Front.unsettled_count(self) -> Int { @grid.cell_count - @order.size }
 
 spec fn Front.can_advance(self, speeds: [F64]) -> Bool {
   are_speeds(speeds) and @is_sound(speeds) and @has_entries() and @queue.size > 0

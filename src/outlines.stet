@@ -122,6 +122,8 @@ type Square { corner: Cell }
 // That makes a slanted, straight outline exact. It's only a place to look, and gives no distance,
 // since levels that fall steeply may still never reach zero.
 fn likeliest_square(grid: Grid, cell: Cell, x: Slope, y: Slope) -> Square {
+  proved require grid.index(cell) is not none
+
   distance = altitude(x.cells * grid.dx, y.cells * grid.dy)
   column = cell.column + x.squares_away(distance / grid.dx, grid.columns)
   row = cell.row + y.squares_away(distance / grid.dy, grid.rows)
@@ -143,7 +145,7 @@ const corners = [(0, 0), (1, 0), (1, 1), (0, 1), (0, 0)]
 
 // Returns how far a cell is from the outline's part in a square, or infinity if there's none.
 fn distance_in_square(grid: Grid, levels: [F64], square: Square, from: Cell) -> F64 {
-  proved require grid.index(from) is not none
+  proved require levels.size == grid.cell_count and grid.index(from) is not none
   claim result >= 0.0
 
   Cell { column, row } = square.corner

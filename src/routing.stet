@@ -47,11 +47,15 @@ fn descend(front: Front, owners: [Int], start: Size) -> List<Visit> {
 
   var visit = Visit { index: start, cell: front.grid.cell(start), offset: center }
   var visits: List<Visit> = [visit]
-  while next_visit(front, owners, visit) is some(next) {
+
+  // Each step is to a cell that was settled earlier, so the source comes before the count runs out.
+  for steps in 0..front.order.size {
+    invariant visit.is_on(front)
     invariant is_descent(visits, front, owners, start) and identical(visits[visits.size - 1], visit)
     invariant is_stepped(visits, front, owners)
-    decreases front.rank(visit.index)
+    invariant front.rank(visit.index) + steps < front.order.size
 
+    next = next_visit(front, owners, visit) else break
     visits.push(next)
     visit = next
   }
@@ -61,7 +65,9 @@ fn descend(front: Front, owners: [Int], start: Size) -> List<Visit> {
 
 // Crosses a cell to an upwind neighbor with the same label. Only a source has none.
 fn next_visit(front: Front, owners: [Int], visit: Visit) -> Visit? {
-  proved require can_trace(front, owners) and visit.is_on(front)
+  // An importer's build couldn't prove the first of these if it were a `proved require`.
+  require visit.index < front.grid.cell_count and front.is_settled(visit.index)
+  proved require can_trace(front, owners)
   claim (result is none) == front.upwind(visit.index).is_start()
   claim if result is some(next) {
     next.is_on(front)
