@@ -1,12 +1,14 @@
 // Runs each call on a million cells, where a slip in cost or in rounding would show.
 
 import fronts { Cell, Grid, Source }
+import random
 
 const side = 1001
 
 fn main() {
   grid = Grid(side, side)
   cross_a_maze(grid)
+  cross_rough_ground(grid)
   measure_a_circle(grid)
 }
 
@@ -23,6 +25,37 @@ fn cross_a_maze(grid: Grid) {
   if arrivals.time(end) != F64(length - 1) { panic("the time isn't the corridor's length") }
   if arrivals.label(end) != 7 { panic("the label was lost") }
   if arrivals.route(end)?.size != length { panic("the route doesn't follow the corridor") }
+}
+
+// A fifth of the cells are walls. Each route is checked by its coordinates.
+fn cross_rough_ground(grid: Grid) {
+  var rng = random.new(1)
+  sources = List.filled_by(4, label => {
+    Source { cell: grid.cell(rng.below(grid.cell_count)), label, start: 100.0 * rng.float() }
+  })
+
+  speeds = grid.map(cell => {
+    is_wall = rng.chance(0.2) and not sources.any(source => source.cell == cell)
+    if is_wall { 0.0 } else { 0.1 + rng.float() }
+  })
+
+  arrivals = fronts.march(grid, speeds, sources)
+  order = arrivals.order()
+  if order.size < grid.cell_count * 3 / 4 { panic("the front stopped short") }
+  for at in 0..order.size by 1009 {
+    route = arrivals.route(order[at]) else panic("a settled cell has no route")
+    label = arrivals.label(order[at]) else panic("a settled cell has no label")
+    if route.last()?.cell != sources[label].cell { panic("a route doesn't end at its source") }
+    for step in 1..route.size {
+      (from, to) = (route[step - 1], route[step])
+      for part in [0.25, 0.5, 0.75, 1.0] {
+        (x, y) = (from.x + part * (to.x - from.x), from.y + part * (to.y - from.y))
+        cell = Cell(x.round().to_int_clamped(), y.round().to_int_clamped())
+        index = grid.index(cell) else panic("a route leaves the grid")
+        if speeds[index] == 0.0 { panic("a route clips a wall") }
+      }
+    }
+  }
 }
 
 fn measure_a_circle(grid: Grid) {

@@ -58,6 +58,9 @@ test "a distance is on its own side, and a limit only hides it" (seed: u32, numb
     distance = full[index]
     if level <= 0.0 { expect distance <= 0.0 }
     if level >= 0.0 { expect distance >= 0.0 }
+
+    // Extreme levels can cross zero nearer to a center than the smallest F64.
+    if level != 0.0 and numbers != :extreme { expect distance != 0.0 }
     expect partial[index] == if distance.abs() <= limit { distance } else { far.copysign(distance) }
   }
 }

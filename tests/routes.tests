@@ -1,4 +1,4 @@
-import fronts { Cell, Grid, Source, Waypoint, march }
+import fronts { Arrivals, Cell, Grid, Source, Waypoint, march }
 import ./scenes { Numbers, Scene, neighbors }
 
 test "a route runs from a cell's center to its source's" {
@@ -12,25 +12,14 @@ test "a route runs from a cell's center to its source's" {
 test "a route goes downhill through open cells to its own source" (seed: u32, numbers: Numbers) {
   scene = Scene(seed, numbers)
   arrivals = scene.march()
-  for cell in arrivals.order() {
-    route = arrivals.route(cell) else panic("a settled cell has a route")
-    expect route[0].cell == cell
-    for point in route {
-      expect scene.is_open(point.cell) and arrivals.label(point.cell) == arrivals.label(cell)
-      expect (point.x / scene.grid.dx - F64(point.cell.column)).abs() < 0.5
-      expect (point.y / scene.grid.dy - F64(point.cell.row)).abs() < 0.5
-    }
+  for cell in arrivals.order() { check_route(scene, arrivals, cell) }
+}
 
-    // Cells that share a side make a rectangle, so a line between their waypoints stays in them.
-    times = route.map(point => arrivals.time(point.cell) else panic("it's settled"))
-    for at in 1..route.size {
-      expect neighbors(route[at - 1].cell).has(route[at].cell) and times[at] <= times[at - 1]
-    }
-
-    label = arrivals.label(cell) else panic("a settled cell has a label")
-    last = route.size - 1
-    expect scene.sources.has(Source { cell: route[last].cell, label, start: times[last] })
-  }
+test "so does a route across a large scene" (seed: u32, numbers: Numbers) {
+  scene = Scene(seed, numbers, min_side: 40, max_side: 160)
+  arrivals = scene.march()
+  order = arrivals.order().reversed()
+  for at in 0..order.size by 499 { check_route(scene, arrivals, order[at]) }
 }
 
 test "on open ground, a route is nearly straight at any angle" {
@@ -67,6 +56,27 @@ test "a route refracts by Snell's law" {
 
   // The exact time is 75 / 3 + 100 / 4, and a march over this range is up to two steps late.
   expect arrivals.time(Cell(120, 125)) is some(time) and 50.0 <= time <= 50.0 + 2.0 / 3.0
+}
+
+fn check_route(scene: Scene, arrivals: Arrivals, cell: Cell) {
+  route = arrivals.route(cell) else panic("a settled cell has a route")
+  expect route[0].cell == cell
+  expect Set.of(route.map(point => point.cell)).size == route.size
+  for point in route {
+    expect scene.is_open(point.cell) and arrivals.label(point.cell) == arrivals.label(cell)
+    expect (point.x / scene.grid.dx - F64(point.cell.column)).abs() < 0.5
+    expect (point.y / scene.grid.dy - F64(point.cell.row)).abs() < 0.5
+  }
+
+  // Cells that share a side make a rectangle, so a line between their waypoints stays in them.
+  times = route.map(point => arrivals.time(point.cell) else panic("it's settled"))
+  for at in 1..route.size {
+    expect neighbors(route[at - 1].cell).has(route[at].cell) and times[at] <= times[at - 1]
+  }
+
+  label = arrivals.label(cell) else panic("a settled cell has a label")
+  last = route.size - 1
+  expect scene.sources.has(Source { cell: route[last].cell, label, start: times[last] })
 }
 
 fn distance(a: Waypoint, b: Waypoint) -> F64 { (a.x - b.x).hypot(a.y - b.y) }

@@ -20,10 +20,10 @@ fn Numbers.draw(self, edit rng: Rng) -> F64 {
   }
 }
 
-pub fn Scene.new(seed: u32, numbers: Numbers) -> Scene {
+pub fn Scene.new(seed: u32, numbers: Numbers, min_side: Size = 1, max_side: Size = 14) -> Scene {
   var rng = random.new(seed)
-  grid =
-    Grid(rng.between(1, 14), rng.between(1, 14), numbers.draw(edit rng), numbers.draw(edit rng))
+  (columns, rows) = (rng.between(min_side, max_side), rng.between(min_side, max_side))
+  grid = Grid(columns, rows, numbers.draw(edit rng), numbers.draw(edit rng))
   wall_chance = 0.15 * F64(rng.below(4))
   speeds = grid.map(_ => if rng.chance(wall_chance) { 0.0 } else { numbers.draw(edit rng) })
 

@@ -55,6 +55,15 @@ test "a time that overflows isn't passed off as unreached" {
   expect march(Grid(2, 1), speeds, corner, limit: 1e300).times() == [0.0, none]
 }
 
+test "only a time that overflows is refused" {
+  sources = [Source { cell: Cell(0, 0), start: F64.max_value() }]
+  expect march(Grid(2, 1), [1.0; 2], sources).times() == [F64.max_value(), F64.max_value()]
+
+  // The step into the second cell overflows, but a source gets there first.
+  both = [corner[0], Source { cell: Cell(1, 0), start: 5.0 }]
+  expect march(Grid(2, 1), [1.0, 1e-320], both).times() == [0.0, 5.0]
+}
+
 test "bad speeds are refused" {
   expect march(Grid(2, 2), [1.0; 3], corner) fails :wrong_count(4, 3)
   speeds = [1.0, 1.0, each(-1.0, F64.nan(), F64.infinity()), 1.0]
