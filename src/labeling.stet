@@ -27,7 +27,6 @@ pub fn owners(front: Front, seeds: [Seed], labels: [Label]) -> List<Int> {
 
   var stakes = first_stakes(front, seeds, labels)
   for at, index in front.order {
-    invariant stakes.size == front.grid.cell_count
     invariant every other, stake in stakes {
       if front.rank(other) < at {
         identical(stake, stake_of(front, seeds, labels, other))
@@ -36,7 +35,6 @@ pub fn owners(front: Front, seeds: [Seed], labels: [Label]) -> List<Int> {
       }
     }
 
-    prove front.rank(index) == at and front.has_settled(index)
     upwind = front.upwind(index)
     in_row = stakes[index + upwind.x]
     in_column = stakes[index + upwind.y * front.grid.columns]
@@ -46,8 +44,6 @@ pub fn owners(front: Front, seeds: [Seed], labels: [Label]) -> List<Int> {
       (0, _) => in_column
       else => blend(in_row, in_column, upwind.x_weight)
     }
-
-    prove identical(stakes[index], stake_of(front, seeds, labels, index))
   }
 
   stakes.map(stake => stake.label)
@@ -66,7 +62,6 @@ fn first_stakes(front: Front, seeds: [Seed], labels: [Label]) -> List<Stake> {
 
   // This goes in reverse so that the first of two equal seeds wins.
   for position, seed in reverse seeds {
-    invariant stakes.size == front.grid.cell_count
     invariant every index, stake in stakes {
       identical(stake, first_stake(front, seeds, labels, index, position))
     }

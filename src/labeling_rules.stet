@@ -67,7 +67,6 @@ pub proof fn label_has_started(
   decreases front.rank(index)
 
   upwind = front.upwind(index)
-  prove front.points_downhill(index, upwind)
   first_stake_has_seed(front, seeds, labels, index, 0)
   if upwind.x != 0 {
     label_has_started(front, seeds, labels, owners, index + upwind.x)

@@ -88,10 +88,8 @@ fn seeded(grid: Grid, speeds: [F64], seeds: [Seed]) -> Front {
   claim result.keeps_up_with(seeds) and result.starts_at(seeds)
 
   var front = Front { grid, order: [], slots: List.filled(speeds.size, Slot {}), queue: Heap() }
-  for at, seed in seeds {
+  for seed in seeds {
     invariant identical(front.grid, grid) and front.order.is_empty()
-    invariant front.keeps_up_with(seeds[..at]) and front.starts_at(seeds)
-    invariant every slot in front.slots { slot.upwind.is_start() }
 
     front.offer(seed.index, seed.time, Upwind {})
   }

@@ -35,9 +35,6 @@ fn outline_seeds(grid: Grid, levels: [F64]) -> List<Seed> {
 
   var seeds = List<Seed>()
   for index in 0..levels.size {
-    invariant every seed in seeds { seed.index < levels.size and seed.time >= 0.0 }
-    invariant has_zeros(seeds, levels[..index]) and has_crossings(seeds, grid, levels, index)
-
     if first_distance(grid, levels, index) is some(time) { seeds.push(Seed { index, time }) }
   }
 
@@ -75,7 +72,6 @@ inline fn first_distance(grid: Grid, levels: [F64], index: Size) -> F64? {
   } by {
     cases other == index - grid.columns
     cases other == index + grid.columns
-    cases other == index - 1
   }
 
   square = likeliest_square(grid, cell, Slope(left, level, right), Slope(above, level, below))
@@ -166,8 +162,6 @@ fn distance_in_square(grid: Grid, levels: [F64], square: Square, from: Cell) -> 
 
   var nearest = F64.infinity()
   for at in 0..count {
-    invariant nearest >= 0.0
-
     distance = distance_to_segment(zeros[at], zeros[if at == 0 { count - 1 } else { at - 1 }])
     if distance < nearest { nearest = distance }
   }

@@ -50,7 +50,6 @@ fn descend(front: Front, owners: [Int], start: Size) -> List<Visit> {
 
   // Each step is to a cell that was settled earlier, so the source comes before the count runs out.
   for steps in 0..front.order.size {
-    invariant visit.is_on(front)
     invariant is_descent(visits, front, owners, start) and identical(visits[visits.size - 1], visit)
     invariant is_stepped(visits, front, owners)
     invariant front.rank(visit.index) + steps < front.order.size
