@@ -2,6 +2,25 @@
 
 part of fronts
 
+// The lists of times and labels agree with asking for one cell, so a rule about either covers both.
+pub proof fn lists_match_cells(
+  grid: Grid,
+  speeds: [F64],
+  sources: [Source],
+  limit: F64,
+  cell: Cell,
+) {
+  claim if march(grid, speeds, sources, limit) returns arrivals
+      and arrivals.times() returns times
+      and arrivals.labels() returns labels {
+    times.size == grid.cell_count and labels.size == grid.cell_count and match grid.index(cell) {
+      some(index) =>
+        identical(times[index], arrivals.time(cell)) and labels[index] == arrivals.label(cell)
+      none => arrivals.time(cell) is none
+    }
+  }
+}
+
 // The front gets to an open cell no later than by a straight step from a neighbor, if that's within
 // the limit. So a march can't stop short.
 pub proof fn front_keeps_moving(
@@ -68,7 +87,7 @@ pub proof fn route_is_open_to_its_source(
 ) {
   claim if march(grid, speeds, sources, limit) returns arrivals
       and arrivals.route(cell) returns some(route) {
-    every point in route {
+    routing.are_placed(route, grid) and every point in route {
       grid.index(point.cell) is some(index) and speeds[index] > 0.0
     }
   }
