@@ -12,12 +12,16 @@
 1. Cells are settled once each, in nondecreasing time.
 2. The front never enters a cell with zero speed.
 3. With no time limit, a cell is unreached exactly when it's cut off from every source.
-4. Stopping at a time limit gives exactly the same values as the full run for every cell settled.
+4. Stopping at a time limit gives exactly the same values as the full run for every cell settled:
+   times, labels, routes and distances. It leaves out no cell that's within the limit.
 5. Times, labels and distances are those of travel in any direction, and not just along the grid.
 6. A route only goes downhill, never touches a cell with zero speed, and ends at a source with the
    label that claims its first cell.
 7. A signed distance is never on the wrong side of the outline, and its size is the distance to
    where the levels cross zero, however steep they are elsewhere.
+8. A source's cell is reached no later than its start, and no cell before a source with its label
+   has started.
+9. Every call ends, and bad speeds, sources, levels or limits are refused without a panic.
 
 ## Other rules
 - The front moves between cells that share a side, so walls that meet at a corner are closed.

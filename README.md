@@ -3,7 +3,8 @@ A Stet package that computes when a spreading front reaches each cell of a grid 
 by fast marching. Unlike a path search, it measures travel in any direction. It also finds the
 source that claims each cell, smooth routes back to it, and signed distances from a shape.
 
-Add it with `stet add DIR local/fronts`, where DIR is this folder.
+Add it with `stet add DIR local/fronts`, where DIR is this folder. That checks some of its proofs,
+which can take a minute.
 
 ```stet
 import local/fronts { Cell, Grid, Source }
@@ -51,28 +52,61 @@ Bad input fails with a `Problem` that says where it is, and so does a time too l
 The method is of the first order, so a finer grid gives a better answer. On even ground, times from
 a source are exact along its row and column, and late in between: on a diagonal, by about one cell's
 crossing after 50 cells and two after 800. Where fronts nearly tie, a cell may go to a source that
-isn't quite the first: in random trials, one that was up to 2.5 crossings behind.
+isn't quite the first: in random trials, one that was up to 2.5 crossings behind. On random
+shapes up to 14 cells a side, a signed distance is from half a cell short to one cell long, measured
+by the larger spacing.
 
 A million cells take about 0.2 s, and a hundred million about 35 s and 6 GB. A front that's millions
 of cells long takes up to four times as long. bench/main.stet measures this.
 
 ## What's proved
-These hold for every call of `march`, with floating-point rounding taken into account.
+These hold for every input, with floating-point rounding taken into account. The claims are in
+fronts.stet and proved.stet.
+
+**Times**
 - Cells are settled once each, in nondecreasing time.
-- A cell with zero speed is never reached, and nor is one that's cut off from every source.
-- With no limit, every other cell is reached.
-- A cell that's settled under a limit is no later than the limit, and has exactly the time that the
-  full run gives it.
-- The march ends, and refuses good input only by reporting an overflow, when there's no limit.
+- A cell with zero speed is never reached, and nor is one that's cut off from every source. With no
+  limit, every other cell is reached.
+- A source that starts within the limit is reached no later than it starts.
+- An open cell is reached no later than by a straight step from a neighbor, if that's within the
+  limit.
+- Every reached cell has the label of a source that had started by then, and no other has a label.
+
+**Limits**
+- A march settles just the cells that the full run, or any longer one, reaches by its limit. They
+  come in the same order, with exactly the same times, labels and routes.
+- A limit makes the signed distances that are over it infinite, and changes no others.
+
+**Routes**
+- Every reached cell has a route from its center. Each step is to a cell that shares a side, has the
+  same label, doesn't have zero speed and was reached no later.
+- Each waypoint is in the cell that it names, or on that cell's border.
+- The route ends at the center of a source with that label, whose cell's time is its start.
+
+**Signed distances**
+- A distance is never positive where the level is negative, or negative where it isn't.
+- Within the limit, it's zero where the level is zero, and no larger than the way to any zero
+  between the cell and a neighbor with the opposite sign.
+
+**Every call**
+- It ends, and doesn't panic. That leaves out running out of memory, the function that you pass to
+  `grid.map`, and `grid.cell` of an index that's off the grid, which is checked at run time.
+- `march` and `signed_distances` refuse bad input. They refuse good input only by reporting an
+  overflow, and never if the limit is finite.
+
+The proofs take the claims of Stet's own library, such as its heap, as given. The one about limits
+supposes that a step of the march returns, which `stet prove` lists as assumed.
 
 ## What's only tested
-- That the times are right, against a plain solver and exact geometry.
-- That a limit leaves out no cell within it, and changes no label, route or distance.
-- Labels, against the exact borders on open ground.
-- That routes go downhill, touch no cell with zero speed and end at a source with their label, and
-  that they're nearly straight on open ground.
-- Signed distances and their signs.
-- That bad input is refused.
+- That the times are right, against a plain solver and exact geometry. The bounds above would allow
+  a front that's too fast, or one that only moves along the grid.
+- That a label is that of the first source to arrive, against the exact borders on open ground, and
+  which of two tied sources wins.
+- That routes are smooth and nearly shortest, and stay clear of a wall's very edge.
+- The sizes of signed distances beyond the bound above, against exact shapes and a plain search of
+  the whole outline. Nothing proves that a distance isn't too small.
+- That an overflow is only reported if there is one, that a refusal names the right problem, and
+  that a bad grid is refused.
 
-Indexes, integer arithmetic and that an outline's first distances are finite are checked at run
-time. The proofs cover the calls that pass those checks.
+slow/importer.sh releases the example above from a new project. Run it after changing a proof, since
+an importer's build proves some of the claims again.
