@@ -65,6 +65,16 @@ test "a label gains nothing from a close contest between two others" {
   expect worst_lateness(Grid(50, 50), sources) <= 1.25
 }
 
+test "far from a slanted row of sources, a cell goes to the one that it faces" {
+  grid = Grid(300, 300)
+  sources = List.filled_by(30, label => Source { cell: Cell(10 * label, 7 * label), label })
+  arrivals = march(grid, grid.map(_ => 1.0), sources)
+
+  // This is straight out from source 15. Those on each side of it are a third of a cell farther.
+  label = arrivals.label(Cell(150 - 7 * 19, 105 + 10 * 19)) else panic("open ground is all reached")
+  expect 14 <= label <= 16
+}
+
 // Returns the most that any cell's source is behind the first to arrive, by exact geometry. Each
 // source's label has to be its position.
 fn worst_lateness(grid: Grid, sources: [Source]) -> F64 {
