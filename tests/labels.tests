@@ -28,8 +28,7 @@ test "of the sources in one cell, the earliest wins, and then the first" {
 
 test "labels don't change times" (seed: u32, numbers: Numbers) {
   scene = Scene(seed, numbers)
-  unlabeled = Scene { ..scene, sources: scene.sources.map(source => Source { ..source, label: 0 }) }
-  expect scene.march().times() == unlabeled.march().times()
+  expect scene.march().times() == scene.unlabeled().march().times()
 }
 
 test "a slanted border doesn't snap to the grid" {

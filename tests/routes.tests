@@ -1,5 +1,5 @@
 import fronts { Arrivals, Cell, Grid, Source, Waypoint, march }
-import ./scenes { Numbers, Scene, neighbors }
+import ./scenes { Numbers, Scene, distance, length, neighbors }
 
 test "a route runs from a cell's center to its source's" {
   arrivals = march(Grid(5, 1, dx: 2.0), [1.0, 1.0, 1.0, 0.0, 1.0], [Source { cell: Cell(0, 0) }])
@@ -77,14 +77,6 @@ fn check_route(scene: Scene, arrivals: Arrivals, cell: Cell) {
   label = arrivals.label(cell) else panic("a settled cell has a label")
   last = route.size - 1
   expect scene.sources.has(Source { cell: route[last].cell, label, start: times[last] })
-}
-
-fn distance(a: Waypoint, b: Waypoint) -> F64 { (a.x - b.x).hypot(a.y - b.y) }
-
-fn length(route: [Waypoint]) -> F64 {
-  var total = 0.0
-  for at in 1..route.size { total += distance(route[at - 1], route[at]) }
-  total
 }
 
 // Returns the largest change of heading at any waypoint, in degrees.

@@ -1,6 +1,7 @@
 // Random scenes for the tests to share.
 
-import fronts { Arrivals, Cell, Grid, Source }
+import fronts { Arrivals, Cell, Grid, Source, Waypoint }
+import math { tau }
 import random { Rng }
 
 pub data Scene { grid: Grid, speeds: List<F64>, sources: List<Source> }
@@ -40,9 +41,48 @@ pub fn Scene.new(seed: u32, numbers: Numbers, min_side: Size = 1, max_side: Size
   Scene { grid, speeds, sources }
 }
 
+// No open cell is slower than 1, or wider, so a crossing takes at most 1.
+pub type Ground = even | rolling | rough | walled
+
+fn Ground.draw(self, cell: Cell, edit rng: Rng) -> F64 {
+  match self {
+    :even => 1.0
+    :rolling => 1.5 + 0.5 * (F64(cell.column) / 40.0).sin() * (F64(cell.row) / 50.0).cos()
+    :rough => 1.0 + rng.float()
+    :walled => if rng.chance(0.1) { 0.0 } else { 1.0 }
+  }
+}
+
+// Sources are strung along a line or an arc, so that their regions are long and narrow, and run at
+// any angle. Each one's label is its position.
+pub fn Scene.crowded(seed: u32, ground: Ground, side: Size) -> Scene {
+  var rng = random.new(seed)
+  grid = Grid(side, side, dy: if rng.chance(0.5) { 1.0 } else { 0.4 })
+  var speeds = grid.map(cell => ground.draw(cell, edit rng))
+
+  gap = F64(side) / 30.0 * rng.float()
+  turn = if rng.chance(0.5) { 0.0 } else { rng.float() - 0.5 }
+  delay = if rng.chance(0.5) { 0.0 } else { gap * rng.float() / 2.0 }
+  var x = F64(side) / 4.0, y = F64(side) / 4.0, heading = tau * rng.float()
+  var sources = List<Source>()
+  for label in 0..rng.between(2, 16) {
+    cell = Cell(x.to_int_clamped(), y.to_int_clamped())
+    index = grid.index(cell) else break
+    speeds[index] = max(speeds[index], 1.0)
+    sources.push(Source { cell, label, start: delay * F64(label) })
+    (x, y, heading) = (x + gap * heading.cos(), y + gap * heading.sin(), heading + turn)
+  }
+
+  Scene { grid, speeds, sources }
+}
+
 // The default limit takes in every time that doesn't overflow.
 pub fn Scene.march(self, limit: F64 = F64.max_value()) -> Arrivals {
   fronts.march(@grid, @speeds, @sources, limit)
+}
+
+pub fn Scene.unlabeled(self) -> Scene {
+  Scene { ..self, sources: @sources.map(source => Source { ..source, label: 0 }) }
 }
 
 pub fn Scene.is_open(self, cell: Cell) -> Bool {
@@ -55,4 +95,12 @@ pub fn shifted(cell: Cell, columns: Int, rows: Int) -> Cell {
 
 pub fn neighbors(cell: Cell) -> [Cell; 4] {
   [shifted(cell, -1, 0), shifted(cell, 1, 0), shifted(cell, 0, -1), shifted(cell, 0, 1)]
+}
+
+pub fn distance(a: Waypoint, b: Waypoint) -> F64 { (a.x - b.x).hypot(a.y - b.y) }
+
+pub fn length(route: [Waypoint]) -> F64 {
+  var total = 0.0
+  for at in 1..route.size { total += distance(route[at - 1], route[at]) }
+  total
 }

@@ -1,0 +1,36 @@
+// Labels and routes among many sources. The grids are large enough for a drift to show.
+
+import fronts { Arrivals, Cell }
+import ./scenes { Ground, Scene, length }
+
+test "a cell's source, marching alone, is nearly the first there" (seed: u32, ground: Ground) {
+  scene = Scene.crowded(seed, ground, side: 200)
+  alone = scene.sources.map(source => {
+    Scene { ..scene, sources: [source] }.march().times().map(time => time else F64.infinity())
+  })
+
+  var worst_lateness = 0.0
+  for index, label in scene.march().labels() {
+    claimed = alone[label else continue][index]
+    for times in alone { worst_lateness = max(worst_lateness, claimed - times[index]) }
+  }
+
+  // A gap between walls goes wholly to one label, so near ties at several gaps can add up.
+  expect worst_lateness <= if ground == :walled { 3.0 } else { 2.0 }
+}
+
+test "labels hardly lengthen a route" (seed: u32) {
+  scene = Scene.crowded(seed, :even, side: 300)
+  (labeled, unlabeled) = (scene.march(), scene.unlabeled().march())
+  for index in 0..scene.grid.cell_count by 1009 {
+    cell = scene.grid.cell(index)
+    expect time_by_route(labeled, cell) - time_by_route(unlabeled, cell) <= 2.0
+  }
+}
+
+// Returns when someone who left with the route's source, at a speed of 1, would get to the cell.
+fn time_by_route(arrivals: Arrivals, cell: Cell) -> F64 {
+  route = arrivals.route(cell) else panic("open ground is all reached")
+  start = arrivals.time(route[route.size - 1].cell) else panic("a route's cells are reached")
+  start + length(route)
+}
