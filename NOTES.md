@@ -14,7 +14,8 @@
 3. With no time limit, a cell is unreached exactly when it's cut off from every source.
 4. Stopping at a time limit gives exactly the same values as the full run for every cell settled:
    times, labels, routes and distances. It leaves out no cell that's within the limit.
-5. Times, labels and distances are those of travel in any direction, and not just along the grid.
+5. Times, labels, routes and distances are those of travel in any direction, and not just along the
+   grid, however many sources there are.
 6. A route only goes downhill, never touches a cell with zero speed, and ends at a source with the
    label that claims its first cell.
 7. A signed distance is never on the wrong side of the outline, and its size is the distance to

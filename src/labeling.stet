@@ -1,8 +1,10 @@
 // Decides which label claims each settled cell.
 //
-// Where two fronts meet, a cell's time comes partly from each. Copying the label of its earlier
-// neighbor would snap a slanted border to a row or a column, however fine the grid. So each cell
-// passes on how much of its time is due to its label, and the label with the larger share wins.
+// A cell takes the label of a neighbor that its time came from. If there are two, and they differ,
+// a border runs between them, and has to go around one side of the cell. Always favoring the one
+// with more weight would snap a slanted border to a row or a column, however fine the grid. So a
+// border is drawn as a slanted line is drawn in pixels: it follows the front's direction, and what
+// it's rounded by in one cell is carried on to the next.
 
 part labeling_rules
 
@@ -11,11 +13,13 @@ import ./marching { Front, Seed }
 // This is any Int. The range is for proofs, in which an Int has no limit.
 pub type Label = Int where Int.min_value() <= it <= Int.max_value()
 
-// `share` is from a half, on a border, to 1, far from any. The rest is put down to `rival`, the
-// label across that border, so that a third label that comes near isn't credited with it.
-type Stake { label: Int, share: F32, rival: Int }
+type Stake { label: Int, border: Border }
 
-fn Stake.new(label: Int) -> Stake { Stake { label, share: 1.0, rival: 0 } }
+// Which way a border leaves a cell, if one came to it. It carries the weight that rounding owes to
+// the label on its row's side, from about -0.5 to 0.5.
+type Border = absent | along_row(F32) | along_column(F32)
+
+fn Stake.new(label: Int) -> Stake { Stake { label, border: :absent } }
 
 // Returns a label for each cell, which means nothing unless the cell is settled. `labels` has one
 // for each seed.
@@ -40,9 +44,9 @@ pub fn owners(front: Front, seeds: [Seed], labels: [Label]) -> List<Int> {
     in_column = stakes[index + upwind.y * front.grid.columns]
     stakes[index] = match (upwind.x, upwind.y) {
       (0, 0) => stakes[index]
-      (_, 0) => in_row
-      (0, _) => in_column
-      else => blend(in_row, in_column, upwind.x_weight)
+      (_, 0) => Stake(in_row.label)
+      (0, _) => Stake(in_column.label)
+      else => contest(in_row, in_column, upwind.x_weight)
     }
   }
 
@@ -72,26 +76,24 @@ fn first_stakes(front: Front, seeds: [Seed], labels: [Label]) -> List<Stake> {
   stakes
 }
 
-// Mixes two neighbors' stakes, where `weight` is the first one's part.
-fn blend(first: Stake, second: Stake, weight: F32) -> Stake {
-  claim result.label == first.label or result.label == second.label
+// Chooses between the labels of a cell's two upwind neighbors.
+fn contest(in_row: Stake, in_column: Stake, row_weight: F32) -> Stake {
+  claim result.label == in_row.label or result.label == in_column.label
 
-  for_first = weight * first.share + (1.0 - weight) * second.share_of(first.label)
-  if first.label == second.label {
-    is_first_more_contested = weight * (1.0 - first.share) >= (1.0 - weight) * (1.0 - second.share)
-    rival = if is_first_more_contested { first.rival } else { second.rival }
-    return Stake { label: first.label, share: for_first, rival }
+  if in_row.label == in_column.label { return Stake(in_row.label) }
+
+  // A border only comes here if it left a neighbor this way. Where two do, a narrow region has
+  // ended, and they go on as one.
+  owed: F32 = match (in_row.border, in_column.border) {
+    (:along_row(first), :along_column(second)) => (first + second) / 2.0
+    (:along_row(only), _) | (_, :along_column(only)) => only
+    else => 0.0
   }
 
-  for_second = weight * first.share_of(second.label) + (1.0 - weight) * second.share
-  share = max(for_first, for_second) / (for_first + for_second)
-  if for_first >= for_second {
-    Stake { label: first.label, share, rival: second.label }
+  weight = row_weight + owed
+  if weight >= 0.5 {
+    Stake { label: in_row.label, border: :along_row(weight - 1.0) }
   } else {
-    Stake { label: second.label, share, rival: first.label }
+    Stake { label: in_column.label, border: :along_column(weight) }
   }
-}
-
-fn Stake.share_of(self, label: Int) -> F32 {
-  if label == @label { @share } else if label == @rival { 1.0 - @share } else { 0.0 }
 }

@@ -43,9 +43,12 @@ spec fn stake_of(front: Front, seeds: [Seed], labels: [Label], index: Int) -> St
   if upwind.is_start() { return first_stake(front, seeds, labels, index, 0) }
 
   (in_row, in_column) = (index + upwind.x, index + upwind.y * front.grid.columns)
-  if upwind.y == 0 { return stake_of(front, seeds, labels, in_row) }
-  if upwind.x == 0 { return stake_of(front, seeds, labels, in_column) }
-  blend(
+  if upwind.y == 0 { return Stake(stake_of(front, seeds, labels, in_row).label) }
+  if upwind.x == 0 {
+    return Stake(stake_of(front, seeds, labels, in_column).label)
+  }
+
+  contest(
     stake_of(front, seeds, labels, in_row),
     stake_of(front, seeds, labels, in_column),
     upwind.x_weight,
