@@ -61,7 +61,7 @@ of cells long takes up to four times as long. bench/main.stet measures this.
 
 ## What's proved
 These hold for every input, with floating-point rounding taken into account. The claims are in
-fronts.stet and proved.stet.
+fronts.stet, proved.stet and src/grids.stet.
 
 **Times**
 - Cells are settled once each, in nondecreasing time.
@@ -93,6 +93,8 @@ fronts.stet and proved.stet.
   `grid.map`, and `grid.cell` of an index that's off the grid, which is checked at run time.
 - `march` and `signed_distances` refuse bad input. They refuse good input only by reporting an
   overflow, and never if the limit is finite.
+- A refusal of bad input names a fault that the input has, at the cell or source that has it.
+- `Grid(…)` gives the size and spacings that were asked for, and refuses just those that are bad.
 
 The proofs take the claims of Stet's own library, such as its heap, as given. The one about limits
 supposes that a step of the march returns, which `stet prove` lists as assumed.
@@ -105,8 +107,7 @@ supposes that a step of the march returns, which `stet prove` lists as assumed.
 - That routes are smooth and nearly shortest, and stay clear of a wall's very edge.
 - The sizes of signed distances beyond the bound above, against exact shapes and a plain search of
   the whole outline. Nothing proves that a distance isn't too small.
-- That an overflow is only reported if there is one, that a refusal names the right problem, and
-  that a bad grid is refused.
+- That an overflow is only reported if there is one, and at the right cell.
 
 slow/importer.sh releases the example above from a new project. Run it after changing a proof, since
 an importer's build proves some of the claims again.

@@ -42,6 +42,9 @@ pub fn march(grid: Grid, speeds: [F64], sources: [Source], limit: F64 = F64.infi
     fails
   }
 
+  // A refusal of the input names a fault that it really has.
+  claim if fails Problem(problem) { is_march_fault(problem, grid, speeds, sources, limit) }
+
   // Cells are settled once each, in nondecreasing time.
   claim if succeeds and result.order() returns order {
     every cell: Cell { order.has(cell) == (result.time(cell) is not none) }
@@ -187,6 +190,9 @@ pub fn signed_distances(grid: Grid, levels: [F64], limit: F64 = F64.infinity()) 
     fails
   }
 
+  // A refusal of the input names a fault that it really has.
+  claim if fails Problem(problem) { is_distances_fault(problem, grid, levels, limit) }
+
   // A distance is never on the wrong side of the outline, and is infinite if it's over the limit.
   claim if succeeds {
     result.size == levels.size and every index, distance in result {
@@ -245,6 +251,42 @@ spec fn is_good_input(grid: Grid, speeds: [F64], sources: [Source]) -> Bool {
     source.start.is_finite() and grid.index(source.cell) is some(index) and speeds[index] > 0.0
   }
 }
+
+spec fn is_march_fault(
+  problem: Problem,
+  grid: Grid,
+  speeds: [F64],
+  sources: [Source],
+  limit: F64,
+) -> Bool {
+  match problem {
+    :wrong_count(expected, given) =>
+      expected == grid.cell_count and given == speeds.size and given != expected
+    :bad_speed(cell) =>
+      value_at(cell, grid, speeds) is some(speed) and (speed < 0.0 or not speed.is_finite())
+    :source_off_grid(at) => sources.get(at) is some(source) and grid.index(source.cell) is none
+    :source_blocked(at) =>
+      sources.get(at) is some(source) and value_at(source.cell, grid, speeds) == 0.0
+    :bad_start(at) => sources.get(at) is some(source) and not source.start.is_finite()
+    :bad_limit => limit.is_nan()
+    :overflow(_) => limit == F64.infinity() and is_good_input(grid, speeds, sources)
+    else => false
+  }
+}
+
+spec fn is_distances_fault(problem: Problem, grid: Grid, levels: [F64], limit: F64) -> Bool {
+  match problem {
+    :wrong_count(expected, given) =>
+      expected == grid.cell_count and given == levels.size and given != expected
+    :bad_level(cell) => value_at(cell, grid, levels) is some(level) and not level.is_finite()
+    :bad_limit => limit.is_nan()
+    :overflow(_) =>
+      limit == F64.infinity() and levels.size == grid.cell_count and outlines.are_levels(levels)
+    else => false
+  }
+}
+
+spec fn value_at(cell: Cell, grid: Grid, values: [F64]) -> F64? { values.get(try grid.index(cell)) }
 
 spec fn are_seeds_of(seeds: [Seed], grid: Grid, speeds: [F64], sources: [Source]) -> Bool {
   seeds.size == sources.size and every at, seed in seeds {

@@ -28,6 +28,18 @@ pub type Grid {
   claim @dx > 0.0 and @dx.is_finite() and @dy > 0.0 and @dy.is_finite()
 
 pub fn Grid.new(columns: Int, rows: Int, dx: F64 = 1.0, dy: F64 = 1.0) -> Grid fails Problem {
+  spec fits = 0 <= columns <= 1 << 56 and 0 <= rows <= 1 << 56 and columns * rows <= 1 << 56
+  spec has_finite_sides = (dx * F64(columns)).is_finite() and (dy * F64(rows)).is_finite()
+
+  // It's the grid that was asked for, or a refusal that says what's wrong.
+  claim if not fits {
+    fails :bad_size
+  } else if dx > 0.0 and dy > 0.0 and has_finite_sides {
+    succeeds and (result.columns, result.rows, result.dx, result.dy) == (columns, rows, dx, dy)
+  } else {
+    fails :bad_spacing
+  }
+
   width = Size.of(columns) else fail :bad_size
   height = Size.of(rows) else fail :bad_size
   product = width.checked_mul(height) else fail :bad_size

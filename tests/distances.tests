@@ -78,6 +78,12 @@ test "neighbors' distances differ by no more than their spacing" (seed: u32) {
   }
 }
 
+test "a distance that overflows isn't passed off as no outline" {
+  grid = Grid(3, 3, 5.9e307, 5.9e307)
+  levels = grid.map(cell => if cell == Cell(0, 2) { 0.0 } else { 1.0 })
+  expect signed_distances(grid, levels) fails :overflow(Cell { column: 2, row: 0 })
+}
+
 test "bad levels and limits are refused" {
   grid = Grid(2, 1)
   expect signed_distances(grid, [1.0]) fails :wrong_count(2, 1)

@@ -55,6 +55,14 @@ test "a time that overflows isn't passed off as unreached" {
   expect march(Grid(2, 1), speeds, corner, limit: 1e300).times() == [0.0, none]
 }
 
+test "an overflow names the first cell that it happens in" {
+  column = each(1..4)
+  grid = Grid(4, 1)
+  speeds = grid.map(cell => if cell.column == column { 1e-320 } else { 1.0 })
+  slow_cell = Cell(column, 0)
+  expect march(grid, speeds, corner) fails :overflow(slow_cell)
+}
+
 test "only a time that overflows is refused" {
   sources = [Source { cell: Cell(0, 0), start: F64.max_value() }]
   expect march(Grid(2, 1), [1.0; 2], sources).times() == [F64.max_value(), F64.max_value()]
