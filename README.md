@@ -87,6 +87,8 @@ fronts.stet, proved.stet and src/grids.stet.
 - A distance is never positive where the level is negative, or negative where it isn't.
 - Within the limit, it's zero where the level is zero, and no larger than the way to any zero
   between the cell and a neighbor with the opposite sign.
+- Its size is at most a neighbor's plus the spacing between them, if that sum is within the limit.
+- If the levels are all positive, or all negative, every distance is infinite.
 
 **Every call**
 - It ends, and doesn't panic. That leaves out running out of memory, the function that you pass to
@@ -105,7 +107,7 @@ supposes that a step of the march returns, which `stet prove` lists as assumed.
 - That a label is that of the first source to arrive, against the exact borders on open ground, and
   which of two tied sources wins.
 - That routes are smooth and nearly shortest, and stay clear of a wall's very edge.
-- The sizes of signed distances beyond the bound above, against exact shapes and a plain search of
+- The sizes of signed distances beyond the bounds above, against exact shapes and a plain search of
   the whole outline. Nothing proves that a distance isn't too small.
 - That an overflow is only reported if there is one, and at the right cell.
 

@@ -211,6 +211,14 @@ pub fn signed_distances(grid: Grid, levels: [F64], limit: F64 = F64.infinity()) 
   // If the levels cross zero on the way to a neighbor, the outline is no farther than that.
   claim if succeeds { outlines.are_within_crossings(result, grid, levels, limit) }
 
+  // A cell is at most a step farther than its neighbor, so the distances can't stop short.
+  claim if succeeds { outlines.are_within_steps(result, grid, limit) }
+
+  // If every level is on the same side of zero, no outline is made up.
+  claim if succeeds and outlines.are_one_sided(levels) {
+    every distance in result { distance.abs() == F64.infinity() }
+  }
+
   if levels.size != grid.cell_count { fail :wrong_count(grid.cell_count, levels.size) }
   if levels.find_where(level => not level.is_finite()) is some(index) {
     fail :bad_level(grid.cell(index))

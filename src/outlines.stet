@@ -6,7 +6,7 @@
 part outlines_rules
 
 import ./grids { Cell, Grid }
-import ./marching { Seed }
+import ./marching { Front, Seed }
 import ./problems { Problem }
 import ./stencils { altitude, is_positive }
 
@@ -15,13 +15,18 @@ pub fn signed_distances(grid: Grid, levels: [F64], limit: F64) -> List<F64> fail
   require levels.size == grid.cell_count and not limit.is_nan()
   proved require are_levels(levels)
   claim if succeeds { are_within_crossings(result, grid, levels, limit) }
+  claim if succeeds { are_within_steps(result, grid, limit) }
 
   // One march serves both sides, since a front that crosses the outline finds a seed there already.
-  front = marching.spread(grid, unit_speeds(grid), outline_seeds(grid, levels), limit)
-  List.filled_by(grid.cell_count, index => {
+  speeds = unit_speeds(grid)
+  front = marching.spread(grid, speeds, outline_seeds(grid, levels), limit)
+  distances = List.filled_by(grid.cell_count, index => {
     distance = front.time(index) else F64.infinity()
     if levels[index] < 0.0 { -distance } else { distance }
   })
+
+  proof distances_keep_up(front, speeds, distances, limit)
+  distances
 }
 
 fn unit_speeds(grid: Grid) -> List<F64> { List.filled(grid.cell_count, 1.0) }
@@ -32,6 +37,7 @@ fn outline_seeds(grid: Grid, levels: [F64]) -> List<Seed> {
   proved require are_levels(levels)
   claim every seed in result { seed.index < levels.size and seed.time >= 0.0 }
   claim has_zeros(result, levels) and has_crossings(result, grid, levels, levels.size)
+  claim if are_one_sided(levels) { result.is_empty() }
 
   var seeds = List<Seed>()
   for index in 0..levels.size {
@@ -47,6 +53,7 @@ inline fn first_distance(grid: Grid, levels: [F64], index: Size) -> F64? {
   proved require are_levels(levels)
   claim if result is some(distance) { distance >= 0.0 and distance.is_finite() }
   claim if levels[index] == 0.0 { result == 0.0 }
+  claim if are_one_sided(levels) { result is none }
   claim every other in 0..levels.size {
     if crossing(grid, levels, index, other) is some(zero) {
       result is some(distance) and distance <= zero

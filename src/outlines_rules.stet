@@ -46,6 +46,47 @@ pub spec fn are_within_crossings(distances: [F64], grid: Grid, levels: [F64], li
   }
 }
 
+pub spec fn are_within_steps(distances: [F64], grid: Grid, limit: F64) -> Bool {
+  every from, near in distances {
+    every to, far in distances {
+      if grid.are_neighbors(from, to) and near.abs() + grid.spacing(from, to) <= limit {
+        far.abs() <= near.abs() + grid.spacing(from, to)
+      }
+    }
+  }
+}
+
+proof fn distances_keep_up(front: Front, speeds: [F64], distances: [F64], limit: F64) {
+  require speeds.size == front.grid.cell_count and every speed in speeds { speed == 1.0 }
+  require front.has_spread(speeds) and front.stops_at(limit)
+  require distances.size == front.grid.cell_count
+  require every index, distance in distances {
+    distance.abs() == (front.time(index) else F64.infinity())
+  }
+
+  claim are_within_steps(distances, front.grid, limit)
+
+  grid = front.grid
+  prove identical(grid.dx / 1.0, grid.dx) and identical(grid.dy / 1.0, grid.dy)
+  prove every from, near in distances {
+    every to, far in distances {
+      if grid.are_neighbors(from, to) and near.abs() + grid.spacing(from, to) <= limit {
+        far.abs() <= near.abs() + grid.spacing(from, to)
+      }
+    }
+  } by {
+    prove identical(speeds[to], 1.0)
+    prove identical(grid.spacing(from, to) / speeds[to], grid.spacing(from, to))
+    prove near.abs() + grid.spacing(from, to)
+      == (front.time(from) else F64.infinity()) + grid.spacing(from, to)
+    cases front.is_settled(from)
+  }
+}
+
+pub spec fn are_one_sided(levels: [F64]) -> Bool {
+  (every level in levels { level > 0.0 }) or every level in levels { level < 0.0 }
+}
+
 // `partial` has exactly the distances of `full` that are within the limit, and no others.
 pub spec fn is_cut_at(limit: F64, partial: [F64], full: [F64]) -> Bool {
   partial.size == full.size and every index, distance in full {
