@@ -71,6 +71,7 @@ fronts.stet, proved.stet and src/grids.stet.
 - An open cell is reached no later than by a straight step from a neighbor, if that's within the
   limit.
 - Every reached cell has the label of a source that had started by then, and no other has a label.
+- A source claims its own cell if that's reached just as it starts. Of several, the first does.
 
 **Limits**
 - A march settles just the cells that the full run, or any longer one, reaches by its limit. They
@@ -105,7 +106,7 @@ supposes that a step of the march returns, which `stet prove` lists as assumed.
 - That the times are right, against a plain solver and exact geometry. The bounds above would allow
   a front that's too fast, or one that only moves along the grid.
 - That a label is that of the first source to arrive, against the exact borders on open ground, and
-  which of two tied sources wins.
+  against each source marching alone. Nothing proves that labels leave the times as they are.
 - That routes are smooth and nearly shortest, and stay clear of a wall's very edge.
 - The sizes of signed distances beyond the bounds above, against exact shapes and a plain search of
   the whole outline. Nothing proves that a distance isn't too small.

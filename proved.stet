@@ -76,6 +76,31 @@ pub proof fn label_is_a_started_source(
   }
 }
 
+// A source claims its own cell unless that's reached before it starts. In a tie, the first does.
+pub proof fn source_claims_its_cell(
+  grid: Grid,
+  speeds: [F64],
+  sources: [Source],
+  limit: F64,
+  position: Size,
+) {
+  claim if march(grid, speeds, sources, limit) returns arrivals
+      and sources.get(position) is some(source)
+      and arrivals.time(source.cell) == source.start
+      and every other in sources[..position] {
+        other.cell != source.cell or other.start != source.start
+      } {
+    arrivals.label(source.cell) == source.label
+  }
+
+  if march(grid, speeds, sources, limit) returns arrivals
+      and seeds_of(grid, speeds, sources) returns seeds
+      and position < seeds.size {
+    labels = labels_of(sources)
+    labeling.first_seed_wins(arrivals.front, seeds, labels, arrivals.owners, position)
+  }
+}
+
 // A route keeps off cells with zero speed. It ends at a source with its first cell's label, which
 // no front had got to before it started.
 pub proof fn route_is_open_to_its_source(

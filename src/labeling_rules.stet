@@ -111,6 +111,45 @@ proof fn first_stake_has_seed(front: Front, seeds: [Seed], labels: [Label], inde
   if from < seeds.size { first_stake_has_seed(front, seeds, labels, index, from + 1) }
 }
 
+// Of the seeds that set a cell's time, the first gives it its label.
+pub proof fn first_seed_wins(
+  front: Front,
+  seeds: [Seed],
+  labels: [Label],
+  owners: [Int],
+  position: Size,
+) {
+  require labels.size == seeds.size and are_owners(owners, front, seeds, labels)
+  require front.keeps_up_with(seeds) and position < seeds.size
+  claim if is_first_seed(front, seeds, position) {
+    owners[seeds[position].index] == labels[position]
+  }
+
+  if is_first_seed(front, seeds, position) { first_stake_finds(front, seeds, labels, position, 0) }
+}
+
+spec fn is_first_seed(front: Front, seeds: [Seed], position: Int) -> Bool {
+  seeds.get(position) is some(seed)
+    and front.starts_from(seed, seed.index)
+    and every at in 0..position { not front.starts_from(seeds[at], seed.index) }
+}
+
+proof fn first_stake_finds(
+  front: Front,
+  seeds: [Seed],
+  labels: [Label],
+  position: Size,
+  from: Int,
+) {
+  require labels.size == seeds.size
+    and is_first_seed(front, seeds, position)
+    and 0 <= from <= position
+  claim first_stake(front, seeds, labels, seeds[position].index, from).label == labels[position]
+  decreases position - from
+
+  if from < position { first_stake_finds(front, seeds, labels, position, from + 1) }
+}
+
 // Settling more cells changes no label.
 pub proof fn owners_are_kept(
   partial: Front,

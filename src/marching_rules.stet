@@ -157,9 +157,12 @@ pub spec fn Front.has_settled(self, index: Int) -> Bool {
 
 pub spec fn Upwind.is_start(self) -> Bool { @x == 0 and @y == 0 }
 
-// A seed's cell is no later than the seed.
+// A seed's cell is no later than the seed, and only takes a neighbor's time if that's earlier.
 pub spec fn Front.keeps_up_with(self, seeds: [Seed]) -> Bool {
-  every seed in seeds { @is_due_by(seed.index, seed.time) }
+  every seed in seeds {
+    @is_due_by(seed.index, seed.time)
+      and (@slots[seed.index].upwind.is_start() or @slots[seed.index].time < seed.time)
+  }
 }
 
 // A time that came from no neighbor came from a seed.
@@ -193,7 +196,7 @@ spec fn Slot.improves_on(self, before: Slot) -> Bool {
   if before.stage is :untouched { return @stage is :untouched or not @upwind.is_start() }
   @stage is not :untouched
     and @time <= before.time
-    and (not @upwind.is_start() or (before.upwind.is_start() and @time == before.time))
+    and @upwind.is_start() == (before.upwind.is_start() and @time == before.time)
 }
 
 // Every cell that `before` had settled has the same place in the order, time and upwind neighbors.
