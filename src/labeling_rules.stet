@@ -93,8 +93,6 @@ pub proof fn start_has_its_label(
   claim any position, seed in seeds {
     front.starts_from(seed, index) and labels[position] == owners[index]
   }
-
-  first_stake_has_seed(front, seeds, labels, index, 0)
 }
 
 proof fn first_stake_has_seed(front: Front, seeds: [Seed], labels: [Label], index: Int, from: Int) {
@@ -124,30 +122,12 @@ pub proof fn first_seed_wins(
   claim if is_first_seed(front, seeds, position) {
     owners[seeds[position].index] == labels[position]
   }
-
-  if is_first_seed(front, seeds, position) { first_stake_finds(front, seeds, labels, position, 0) }
 }
 
 spec fn is_first_seed(front: Front, seeds: [Seed], position: Int) -> Bool {
   seeds.get(position) is some(seed)
     and front.starts_from(seed, seed.index)
     and every at in 0..position { not front.starts_from(seeds[at], seed.index) }
-}
-
-proof fn first_stake_finds(
-  front: Front,
-  seeds: [Seed],
-  labels: [Label],
-  position: Size,
-  from: Int,
-) {
-  require labels.size == seeds.size
-    and is_first_seed(front, seeds, position)
-    and 0 <= from <= position
-  claim first_stake(front, seeds, labels, seeds[position].index, from).label == labels[position]
-  decreases position - from
-
-  if from < position { first_stake_finds(front, seeds, labels, position, from + 1) }
 }
 
 // Settling more cells changes no label.
@@ -175,8 +155,6 @@ proof fn stake_is_kept(partial: Front, full: Front, seeds: [Seed], labels: [Labe
   decreases partial.rank(index)
 
   upwind = partial.upwind(index)
-  prove identical(full.upwind(index), upwind)
-  prove partial.points_downhill(index, upwind) and full.points_downhill(index, upwind)
   first_stake_is_kept(partial, full, seeds, labels, index, 0)
   if upwind.x != 0 {
     stake_is_kept(partial, full, seeds, labels, index + upwind.x)

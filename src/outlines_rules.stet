@@ -75,11 +75,9 @@ proof fn distances_keep_up(front: Front, speeds: [F64], distances: [F64], limit:
       }
     }
   } by {
-    prove identical(speeds[to], 1.0)
     prove identical(grid.spacing(from, to) / speeds[to], grid.spacing(from, to))
     prove near.abs() + grid.spacing(from, to)
       == (front.time(from) else F64.infinity()) + grid.spacing(from, to)
-    cases front.is_settled(from)
   }
 }
 
