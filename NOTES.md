@@ -7,6 +7,16 @@
   a shape that the user gives, negative inside, with no regard to speeds.
 - **What if a source is on a cell with zero speed?** It's refused, since the front may not be there,
   and dropping it silently would hide a mistake.
+- **Should large start times keep their precision?** Times are plain F64 sums. From a start of 1.8e9
+  (seconds since 1970), 1,000 cells of 1 mm at 1,500 m/s take 7% too long, and README.md warns of it.
+  Marching from the earliest start would mend that, but a source's cell might then not have exactly
+  its start time.
+- **Is a step that overflows an overflow?** It's taken to be one, even where a start near -1e308
+  would bring the time back in range. So the cell is refused, or unreached if there's a limit. If
+  two neighbors still get the front into such a cell, its time can be a little late. The alternative
+  is to refuse any speed so low that crossing a cell overflows.
+- **Should `grid.cell` accept an index that's off the grid?** It panics, as a list's index would.
+  The alternative is to return `none`, as `grid.index` does.
 
 ## Rules that must always hold
 1. Cells are settled once each, in nondecreasing time.
@@ -34,6 +44,8 @@
 - Labels have no effect on times.
 - A cell past the time limit, or off the grid, reads as unreached, just as a cut-off cell does.
 - A cell whose level is exactly zero is on the outline. The edge of the grid is no part of it.
+- A distance also rounds to zero if a level is some 1e308 times smaller than the opposite one beside
+  it.
 - Between four centers, the outline is straight from each zero of the levels to the next. It isn't
   continued past the outermost centers.
 - A grid may have no cells, and a march no sources.

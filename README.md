@@ -46,15 +46,21 @@ demo/main.stet draws a map. Build it with `stet build demo/main.stet -o tmp/demo
 | `arrivals.route(cell)` | A waypoint in each cell on the way back to the source, or `none`. A cell's center is at `(column * dx, row * dy)`. |
 | `signed_distances(grid, levels, limit)` | Each cell's distance from where `levels` crosses zero, with its level's sign. It's infinite past `limit`, or if there's no outline. |
 
-Bad input fails with a `Problem` that says where it is, and so does a time too large for an F64.
+Bad input fails with a `Problem` that says where it is, and so does a time, or a single step, that's
+too large for an F64.
 
 ## Accuracy and speed
 The method is of the first order, so a finer grid gives a better answer. On even ground, times from
 a source are exact along its row and column, and late in between: on a diagonal, by about one cell's
-crossing after 50 cells and two after 800. Where fronts nearly tie, a cell may go to a source that
-isn't quite the first: in random trials, one that was up to 2.5 crossings behind. On random
-shapes up to 14 cells a side, a signed distance is from half a cell short to one cell long, measured
-by the larger spacing.
+crossing after 50 cells and two after 800. These are the other errors that random trials found:
+- Where fronts meet, a time can be half a crossing earlier than any of them would be alone.
+- Where they nearly tie, a cell may go to a source that's up to 2.5 crossings behind the first. A
+  route from there can be two cells too long, and turn by 45 degrees, or more if cells are narrow.
+- On shapes up to 14 cells a side, a signed distance is from half a cell short to one cell long,
+  measured by the larger spacing. At 80 a side, it's within a cell and a quarter.
+
+Count start times from somewhere near zero, and not from 1970. Each step is rounded to the precision
+of the time that it's added to, so a large start can swamp a short step.
 
 A million cells take about 0.2 s, and a hundred million about 35 s and 6 GB. A front that's millions
 of cells long takes up to four times as long. bench/main.stet measures this.
@@ -106,7 +112,8 @@ supposes that a step of the march returns, which `stet prove` lists as assumed.
 - That the times are right, against a plain solver and exact geometry. The bounds above would allow
   a front that's too fast, or one that only moves along the grid.
 - That a label is that of the first source to arrive, against the exact borders on open ground, and
-  against each source marching alone. Nothing proves that labels leave the times as they are.
+  against each source marching alone.
+- That labels have no effect on times.
 - That routes are smooth and nearly shortest, and stay clear of a wall's very edge.
 - The sizes of signed distances beyond the bounds above, against exact shapes and a plain search of
   the whole outline. Nothing proves that a distance isn't too small.

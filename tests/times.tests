@@ -72,6 +72,11 @@ test "only a time that overflows is refused" {
   expect march(Grid(2, 1), [1.0, 1e-320], both).times() == [0.0, 5.0]
 }
 
+test "a step that overflows is refused, however early it starts" {
+  sources = [Source { cell: Cell(0, 0), start: -1.7e308 }]
+  expect march(Grid(2, 1), [1.0, 5e-309], sources) fails :overflow(Cell { column: 1, row: 0 })
+}
+
 test "bad speeds are refused" {
   expect march(Grid(2, 2), [1.0; 3], corner) fails :wrong_count(4, 3)
   speeds = [1.0, 1.0, each(-1.0, F64.nan(), F64.infinity()), 1.0]
