@@ -17,6 +17,7 @@ import ./src/routing
 
 pub type Cell = grids.Cell
 pub type Grid = grids.Grid
+pub type Position = grids.Position
 pub type Problem = problems.Problem
 pub type Waypoint = routing.Waypoint
 

@@ -16,6 +16,13 @@ pub spec fn Cell.is_beside(self, other: Cell) -> Bool {
     or (@column == other.column and (@row == other.row - 1 or @row == other.row + 1))
 }
 
+// A point on the ground. The center of a cell is at x = column * dx and y = row * dy.
+pub data Position { x: F64, y: F64 }
+
+pub fn Position.new(x: F64, y: F64) -> Position { Position { x, y } }
+
+pub fn Position.distance_to(self, other: Position) -> F64 { (other.x - @x).hypot(other.y - @y) }
+
 // A rectangle of cells, each `dx` wide and `dy` high. A list with a value for each cell holds them
 // row by row.
 pub type Grid {
@@ -69,6 +76,29 @@ pub fn Grid.cell(self, index: Size) -> Cell {
   claim result.row * @columns + result.column == index
 
   Cell(index % @columns, index / @columns)
+}
+
+pub fn Grid.center(self, cell: Cell) -> Position {
+  Position(F64(cell.column) * @dx, F64(cell.row) * @dy)
+}
+
+// Returns the cell with the nearest center, and on a border the one with the higher column or row.
+// Returns none if the position is off the grid or isn't finite.
+pub fn Grid.cell_at(self, position: Position) -> Cell? {
+  column = try nearest_center(position.x, @dx, @columns)
+  row = try nearest_center(position.y, @dy, @rows)
+  Cell(column, row)
+}
+
+fn nearest_center(coordinate: F64, spacing: F64, count: Size) -> Int? {
+  if not coordinate.is_finite() { return none }
+
+  // Rounding the quotient could put a border on its lower side. A spacing can also be so small that
+  // a border rounds onto a center, which still belongs to its own cell.
+  below = (coordinate / spacing).floor()
+  is_past_border = coordinate >= (below + 0.5) * spacing and coordinate > below * spacing
+  nearest = try (if is_past_border { below + 1.0 } else { below }).to_int()
+  if 0 <= nearest < count { nearest } else { none }
 }
 
 // Lists a value for each cell, row by row.
