@@ -14,6 +14,7 @@ import ./src/marching { Front, Seed }
 import ./src/outlines
 import ./src/problems
 import ./src/routing
+import ./src/sampling
 
 pub type Cell = grids.Cell
 pub type Grid = grids.Grid
@@ -27,8 +28,8 @@ pub data Source { cell: Cell, label: Int = 0, start: F64 = 0.0 }
 
 // What a march found. A cell that wasn't settled is unreached: it has zero speed, is cut off from
 // every source, lies past the time limit or is off the grid.
-pub type Arrivals { front: Front, owners: List<Int> }
-  claim routing.can_trace(@front, @owners)
+pub type Arrivals { front: Front, owners: List<Int>, speeds: List<F64> }
+  claim routing.can_trace(@front, @owners) and @front.avoids_walls(@speeds)
 
 // Spreads a front from the sources, and settles every cell that it reaches at or before `limit`.
 // `speeds` has a speed for each cell, row by row, and the front never enters one where it's zero.
@@ -117,11 +118,23 @@ pub fn march(grid: Grid, speeds: [F64], sources: [Source], limit: F64 = F64.infi
   seeds = seeds_of(grid, speeds, sources)
   front = marching.spread(grid, speeds, seeds, limit)
   owners = labeling.owners(front, seeds, labels_of(sources))
-  Arrivals { front, owners }
+  Arrivals { front, owners, speeds }
 }
 
 // Returns when the front reached the cell's center, or none if the cell is unreached.
 pub fn Arrivals.time(self, cell: Cell) -> F64? { @front.time(try @front.grid.index(cell)) }
+
+// Returns when the front reached a position, or none if its cell is unreached. That can be a little
+// past the limit.
+pub fn Arrivals.time_at(self, position: Position) -> F64? {
+  index = try @settled_index(try @front.grid.cell_at(position))
+  sampling.time(@front, index, @speeds[index], position)
+}
+
+fn Arrivals.settled_index(self, cell: Cell) -> Size? {
+  index = try @front.grid.index(cell)
+  if @front.is_settled(index) { index } else { none }
+}
 
 // Lists every cell's time, row by row.
 pub fn Arrivals.times(self) -> List<F64?> {
@@ -129,14 +142,19 @@ pub fn Arrivals.times(self) -> List<F64?> {
 }
 
 // Returns the label of the source that claims the cell, or none if the cell is unreached.
-pub fn Arrivals.label(self, cell: Cell) -> Int? { @label_at(try @front.grid.index(cell)) }
+pub fn Arrivals.label(self, cell: Cell) -> Int? { @owner(try @front.grid.index(cell)) }
+
+// Returns the label of the position's cell, or none if that's unreached.
+pub fn Arrivals.label_at(self, position: Position) -> Int? {
+  @label(try @front.grid.cell_at(position))
+}
 
 // Lists every cell's label, row by row.
 pub fn Arrivals.labels(self) -> List<Int?> {
-  List.filled_by(@front.grid.cell_count, index => @label_at(index))
+  List.filled_by(@front.grid.cell_count, index => @owner(index))
 }
 
-fn Arrivals.label_at(self, index: Size) -> Int? {
+fn Arrivals.owner(self, index: Size) -> Int? {
   require index < @front.grid.cell_count
 
   if @front.is_settled(index) { @owners[index] } else { none }

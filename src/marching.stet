@@ -16,6 +16,8 @@ pub type Step = i8 where -1 <= it <= 1
 // `x_weight` is how much of the time is due to the one in its row, from 0 to 1.
 pub data Upwind { x: Step = 0, y: Step = 0, x_weight: F32 = 0.0 }
 
+pub fn Upwind.is_start(self) -> Bool { @x == 0 and @y == 0 }
+
 type Stage = untouched | queued | settled
 
 // What's known of one cell. Until it's settled, the time is the earliest that it has been offered.
@@ -102,6 +104,12 @@ pub fn Front.time(self, index: Size) -> F64? {
   require index < @grid.cell_count
 
   if @is_settled(index) { @slots[index].time } else { none }
+}
+
+pub fn Front.settled_time(self, index: Size) -> F64 {
+  proved require @has_settled(index)
+
+  @slots[index].time
 }
 
 pub fn Front.upwind(self, index: Size) -> Upwind {

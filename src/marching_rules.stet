@@ -155,8 +155,6 @@ pub spec fn Front.has_settled(self, index: Int) -> Bool {
   0 <= index < @slots.size and @slots[index].stage is :settled
 }
 
-pub spec fn Upwind.is_start(self) -> Bool { @x == 0 and @y == 0 }
-
 // A seed's cell is no later than the seed, and only takes a neighbor's time if that's earlier.
 pub spec fn Front.keeps_up_with(self, seeds: [Seed]) -> Bool {
   every seed in seeds {

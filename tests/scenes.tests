@@ -1,6 +1,6 @@
 // Random scenes for the tests to share.
 
-import fronts { Arrivals, Cell, Grid, Source, Waypoint }
+import fronts { Arrivals, Cell, Grid, Position, Source, Waypoint }
 import math { tau }
 import random { Rng }
 
@@ -87,6 +87,21 @@ pub fn Scene.unlabeled(self) -> Scene {
 
 pub fn Scene.is_open(self, cell: Cell) -> Bool {
   @grid.index(cell) is some(index) and @speeds[index] > 0.0
+}
+
+// Returns a cell's center, its corners and the middles of its sides, or as near as belongs to it.
+pub fn positions_in(grid: Grid, cell: Cell) -> List<Position> {
+  offsets = [-0.5, 0.0, 0.499]
+  around = offsets.flat_map(x => offsets.map(y => {
+    Position((F64(cell.column) + x) * grid.dx, (F64(cell.row) + y) * grid.dy)
+  }))
+
+  // With the very smallest spacing, some of those round into another cell.
+  around.filter(position => grid.cell_at(position) == cell)
+}
+
+pub fn is_near(time: F64?, expected: F64, tolerance: F64) -> Bool {
+  time is some(found) and (found - expected).abs() <= tolerance
 }
 
 pub fn shifted(cell: Cell, columns: Int, rows: Int) -> Cell {

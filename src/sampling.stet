@@ -1,0 +1,64 @@
+// Times between the centers of cells.
+//
+// Interpolating among the nearest centers would reach through walls, and would change with the
+// limit. So a position's time follows from its own cell, and from cells that were settled before.
+
+import ./grids { Position }
+import ./marching { Front }
+
+// Returns when the front got to a position in a settled cell, whose speed is `speed`.
+pub fn time(front: Front, index: Size, speed: F64, position: Position) -> F64 {
+  proved require front.is_traceable() and front.has_settled(index)
+
+  at_center = front.settled_time(index)
+  center = front.grid.center(front.grid.cell(index))
+  if position == center { return at_center }
+
+  walk = center.distance_to(position) / speed
+  if front.upwind(index).is_start() { return at_center + walk }
+  held_back(front, index, within(walk, at_center, at_center + rise(front, index, center, position)))
+}
+
+// An estimate can only be out of this range if it rounded or overflowed.
+fn within(walk: F64, at_center: F64, estimate: F64) -> F64 {
+  if estimate.is_nan() { at_center } else { estimate.clamp(at_center - walk, at_center + walk) }
+}
+
+// Returns how much later a position is than its cell's center, for a straight front that passed the
+// cell's upwind neighbors on time.
+fn rise(front: Front, index: Size, center: Position, position: Position) -> F64 {
+  proved require front.is_traceable() and front.has_settled(index)
+
+  (grid, upwind, at_center) = (front.grid, front.upwind(index), front.settled_time(index))
+  per_column = (front.settled_time(index + upwind.x) - at_center) * F64(upwind.x)
+  per_row = (front.settled_time(index + upwind.y * grid.columns) - at_center) * F64(upwind.y)
+  per_column * ((position.x - center.x) / grid.dx) + per_row * ((position.y - center.y) / grid.dy)
+}
+
+// Delays a time, if need be, until every source that could have given the cell its label has
+// started. That only happens beside a source that starts just as another's front goes by. Waiting
+// for just the cell's own source would let labels affect times.
+fn held_back(front: Front, start: Size, estimate: F64) -> F64 {
+  proved require front.is_traceable() and front.has_settled(start)
+
+  var index = start, held = estimate
+  while held < front.settled_time(index) {
+    invariant front.has_settled(index)
+    decreases front.rank(index)
+
+    upwind = front.upwind(index)
+    if upwind.is_start() { return front.settled_time(index) }
+
+    (in_row, in_column) = (index + upwind.x, index + upwind.y * front.grid.columns)
+    if upwind.x == 0 or upwind.y == 0 {
+      index = if upwind.x == 0 { in_column } else { in_row }
+    } else {
+      // The sources behind the earlier neighbor had started by its time.
+      (row_time, column_time) = (front.settled_time(in_row), front.settled_time(in_column))
+      held = max(held, min(row_time, column_time))
+      index = if row_time < column_time { in_column } else { in_row }
+    }
+  }
+
+  held
+}

@@ -1,0 +1,82 @@
+// Answers at a position.
+
+import fronts { Cell, Grid, Position, Source, march }
+import ./scenes { Numbers, Scene, is_near, positions_in }
+
+test "a position's time allows for where in its cell it lies" {
+  scene = Scene { grid: Grid(5, 1), speeds: [1.0; 5], sources: [Source { cell: Cell(0, 0) }] }
+  arrivals = scene.march(F64.infinity())
+  inside = Position(2.4, 0.0)
+  expect is_near(arrivals.time_at(inside), 2.4, 1e-12)
+  expect arrivals.time_at(Position(-0.5, 0.0)) == 0.5
+  expect arrivals.time_at(Position(2.0, 0.0)) == arrivals.time(Cell(2, 0))
+  for outside in [Position(4.5, 0.0), Position(0.0, 0.5), Position(F64.infinity(), 0.0)] {
+    expect arrivals.time_at(outside) is none and arrivals.label_at(outside) is none
+  }
+
+  partial = scene.march(2.25)
+  expect partial.time_at(inside) == arrivals.time_at(inside)
+  expect partial.label_at(inside) == arrivals.label_at(inside)
+  expect partial.time_at(Position(2.5, 0.0)) is none
+}
+
+test "the plain march is hardly more wrong at a position than at its cell's center" {
+  grid = Grid(41, 41, 1.0, each(1.0, 0.5))
+  source = Source { cell: Cell(20, 20) }
+  arrivals = march(grid, grid.map(_ => 2.0), [source])
+  origin = grid.center(source.cell)
+  for cell in arrivals.order() {
+    distance = origin.distance_to(grid.center(cell))
+    at_center = arrivals.time(cell) else panic("a settled cell has a time")
+    for position in positions_in(grid, cell) {
+      expected = at_center + (origin.distance_to(position) - distance) / 2.0
+
+      // Five cells out, the plain march's front is still heading 7 degrees off.
+      expect is_near(arrivals.time_at(position), expected, if distance < 5.0 { 0.2 } else { 0.06 })
+    }
+  }
+}
+
+test "a position waits for a source that starts as another's front goes by" {
+  grid = Grid(6, 3, dx: 0.01)
+  sources = [Source { cell: Cell(0, 0) }, Source { cell: Cell(2, 2), label: 1, start: 1.9 }]
+  arrivals = march(grid, grid.map(_ => 1.0), sources)
+  position = Position(0.04, 1.5)
+  expect arrivals.label_at(position) == 1 and arrivals.time_at(position) == 1.9
+}
+
+test "a position is reached with its cell, and after its source" (seed: u32, numbers: Numbers) {
+  scene = Scene(seed, numbers)
+  arrivals = scene.march()
+  for index, speed in scene.speeds {
+    cell = scene.grid.cell(index)
+    center = scene.grid.center(cell)
+    expect arrivals.time_at(center)?.bits() == arrivals.time(cell)?.bits()
+    for position in positions_in(scene.grid, cell) {
+      label = arrivals.label_at(position)
+      expect label == arrivals.label(cell)
+      expect (arrivals.time_at(position) is none) == (label is none)
+      time = arrivals.time_at(position) else continue
+      at_center = arrivals.time(cell) else panic("a labeled cell has a time")
+      walk = center.distance_to(position) / speed
+      expect at_center - walk <= time <= at_center + walk
+      expect scene.sources.any(source => source.label == label and source.start <= time)
+    }
+  }
+}
+
+test "neither a limit nor labels change a position's time" (seed: u32, numbers: Numbers, pick: u8) {
+  scene = Scene(seed, numbers)
+  (full, unlabeled) = (scene.march(), scene.unlabeled().march())
+  order = full.order()
+  if order.is_empty() { return }
+
+  partial = scene.march(full.time(order[Int(pick) % order.size]) else panic("it's settled"))
+  for cell in order {
+    for position in positions_in(scene.grid, cell) {
+      time = full.time_at(position)
+      expect unlabeled.time_at(position) == time
+      expect partial.time_at(position) == if partial.time(cell) is none { none } else { time }
+    }
+  }
+}
