@@ -163,16 +163,28 @@ fn Arrivals.owner(self, index: Size) -> Int? {
 // Lists the cells that were reached, in the order that they were settled.
 pub fn Arrivals.order(self) -> List<Cell> { @front.order.map(index => @front.grid.cell(index)) }
 
-// Traces a route downhill from the cell's center to the center of a source with the cell's label,
-// with a waypoint in each cell that it crosses. Returns none if the cell is unreached.
+// Traces a route downhill from the cell's center to a source with the cell's label, with a waypoint
+// in each cell that it crosses. Returns none if the cell is unreached.
 pub fn Arrivals.route(self, cell: Cell) -> List<Waypoint>? {
+  @route_from(cell, @front.grid.center(cell))
+}
+
+// Traces the route that starts at exactly this position. If the source is elsewhere in the same
+// cell, that's a straight line between two waypoints.
+pub fn Arrivals.route_at(self, position: Position) -> List<Waypoint>? {
+  @route_from(try @front.grid.cell_at(position), position)
+}
+
+fn Arrivals.route_from(self, cell: Cell, position: Position) -> List<Waypoint>? {
   claim terminates
 
   // Every cell that was reached has a route, which starts there.
   claim (result is none) == (@time(cell) is none)
-  claim if result is some(route) { route.size > 0 and route[0].cell == cell }
+  claim if result is some(route) {
+    route.size > 0 and route[0].cell == cell and identical(route[0].position(), position)
+  }
 
-  // It runs from center to center, and each waypoint is in the cell that it names.
+  // Each waypoint on the way is in the cell that it names.
   claim if result is some(route) { routing.are_placed(route, @front.grid) }
 
   // It keeps to cells with the same label.
@@ -181,7 +193,7 @@ pub fn Arrivals.route(self, cell: Cell) -> List<Waypoint>? {
   }
 
   // Each step is to a neighbor that was reached no later.
-  claim if result is some(route) {
+  claim if result is some(route) and not routing.is_line_in_cell(route) {
     every at in 1..route.size {
       route[at - 1].cell.is_beside(route[at].cell)
         and @time(route[at - 1].cell) is some(higher)
@@ -192,8 +204,7 @@ pub fn Arrivals.route(self, cell: Cell) -> List<Waypoint>? {
 
   proof grids.all_neighbors_are_beside(@front.grid)
 
-  index = try @front.grid.index(cell)
-  if @front.is_settled(index) { routing.route(@front, @owners, index) } else { none }
+  routing.route(@front, @owners, try @settled_index(cell), position)
 }
 
 // Lists the distance from each cell's center to a shape's outline, negative inside the shape.

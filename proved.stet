@@ -112,9 +112,17 @@ pub proof fn route_is_open_to_its_source(
 ) {
   claim if march(grid, speeds, sources, limit) returns arrivals
       and arrivals.route(cell) returns some(route) {
-    routing.are_placed(route, grid) and every point in route {
-      grid.index(point.cell) is some(index) and speeds[index] > 0.0
+    route.size > 0 and every point in route {
+      point.is_in_cell(grid) and grid.index(point.cell) is some(index) and speeds[index] > 0.0
     }
+  }
+
+  // In the plain march, it runs from center to center, and has just one waypoint in each cell.
+  claim if march(grid, speeds, sources, limit) returns arrivals
+      and arrivals.route(cell) returns some(route) {
+    route[0].position() == grid.center(cell)
+      and route[route.size - 1].position() == grid.center(route[route.size - 1].cell)
+      and not routing.is_line_in_cell(route)
   }
 
   claim if march(grid, speeds, sources, limit) returns arrivals
@@ -195,7 +203,14 @@ pub proof fn limit_changes_nothing_else(
     marching.longer_spread_extends(grid, speeds, seeds, short, long)
     labeling.owners_are_kept(partial.front, full.front, seeds, labels, partial.owners, full.owners)
     if grid.index(cell) is some(index) and partial.front.has_settled(index) {
-      routing.route_is_kept(partial.front, full.front, partial.owners, full.owners, index)
+      routing.route_is_kept(
+        partial.front,
+        full.front,
+        partial.owners,
+        full.owners,
+        index,
+        grid.center(cell),
+      )
     }
   }
 }

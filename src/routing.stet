@@ -6,7 +6,7 @@
 
 part routing_rules
 
-import ./grids { Cell, Grid }
+import ./grids { Cell, Grid, Position }
 import ./labeling
 import ./marching { Front, Upwind }
 
@@ -14,14 +14,31 @@ import ./marching { Front, Upwind }
 // y = row * dy.
 pub data Waypoint { cell: Cell, x: F64, y: F64 }
 
+pub fn Waypoint.position(self) -> Position { Position(@x, @y) }
+
+fn waypoint_at(cell: Cell, position: Position) -> Waypoint {
+  Waypoint { cell, x: position.x, y: position.y }
+}
+
 // How far a point is from its cell's center, in cells. The sides are at -0.5 and 0.5.
 type Offset { x: F64, y: F64 }
   claim -0.5 <= @x <= 0.5 and -0.5 <= @y <= 0.5
 
+fn Offset.new(grid: Grid, cell: Cell, position: Position) -> Offset {
+  center = grid.center(cell)
+  Offset {
+    x: between_sides((position.x - center.x) / grid.dx),
+    y: between_sides((position.y - center.y) / grid.dy),
+  }
+}
+
+// Rounding can carry a position that's on a side just past it.
+fn between_sides(offset: F64) -> F64 {
+  if offset.abs() <= 0.5 { offset } else { (0.5).copysign(offset) }
+}
+
 type Visit { index: Size, cell: Cell, offset: Offset }
   claim Size.of(@cell.column) is not none and Size.of(@cell.row) is not none
-
-const center = Offset { x: 0.0, y: 0.0 }
 
 // Waypoints keep just inside their cells, so that a route along a wall doesn't touch it.
 const max_offset = 0.49
@@ -29,29 +46,35 @@ const max_offset = 0.49
 // This many rounds spread a turn over about five waypoints on each side.
 const easing_rounds = 16
 
-// Returns a waypoint in each cell from a settled one to a source with its label.
-pub fn route(front: Front, owners: [Int], start: Size) -> List<Waypoint> {
+// Returns a waypoint in each cell from a position in a settled one to a source with its label.
+pub fn route(front: Front, owners: [Int], start: Size, from: Position) -> List<Waypoint> {
   proved require can_trace(front, owners) and front.has_settled(start)
   claim is_route(result, front, owners, start) and are_placed(result, front.grid)
+  claim identical(result[0].position(), from)
 
-  waypoints(front.grid, descend(front, owners, start))
+  visits = descend(front, owners, start, from)
+  end = visits[visits.size - 1]
+  waypoints(front.grid, visits, from, front.grid.center(end.cell))
 }
 
-// Lists where a route enters each cell, except that it starts at a center.
-fn descend(front: Front, owners: [Int], start: Size) -> List<Visit> {
+// Lists where a route enters each cell, except that it starts at `from`.
+fn descend(front: Front, owners: [Int], start: Size, from: Position) -> List<Visit> {
   proved require can_trace(front, owners) and front.has_settled(start)
   claim terminates
   claim is_descent(result, front, owners, start)
   claim is_stepped(result, front, owners)
+  claim identical(result[0].offset, Offset(front.grid, front.grid.cell(start), from))
   claim front.upwind(result[result.size - 1].index).is_start()
 
-  var visit = Visit { index: start, cell: front.grid.cell(start), offset: center }
-  var visits: List<Visit> = [visit]
+  cell = front.grid.cell(start)
+  first = Visit { index: start, cell, offset: Offset(front.grid, cell, from) }
+  var visit = first
+  var visits: List<Visit> = [first]
 
   // Each step is to a cell that was settled earlier, so the source comes before the count runs out.
   for steps in 0..front.order.size {
     invariant is_descent(visits, front, owners, start) and identical(visits[visits.size - 1], visit)
-    invariant is_stepped(visits, front, owners)
+    invariant is_stepped(visits, front, owners) and identical(visits[0], first)
     invariant front.rank(visit.index) + steps < front.order.size
 
     next = next_visit(front, owners, visit) else break
@@ -88,21 +111,31 @@ fn next_visit(front: Front, owners: [Int], visit: Visit) -> Visit? {
   Visit { index: next, cell: front.grid.cell(next), offset }
 }
 
-// Smooths a descent, and ends it at its last cell's center.
-fn waypoints(grid: Grid, take visits: List<Visit>) -> List<Waypoint> {
-  proved require visits.size > 0 and identical(visits[0].offset, center)
-  claim result.size == (old visits).size
-  claim every at, point in result { point.cell == (old visits)[at].cell }
+// Smooths a descent, and puts its ends at exactly two positions. If they're apart in one cell, that
+// cell gets a waypoint for each.
+fn waypoints(grid: Grid, take visits: List<Visit>, from: Position, to: Position) -> List<Waypoint> {
+  proved require visits.size > 0
+  spec count = (old visits).size
+
+  claim result.size == if count == 1 and from != to { 2 } else { count }
+  claim every at, point in result { point.cell == (old visits)[min(at, count - 1)].cell }
+  claim identical(result[0].position(), from) and result[result.size - 1].is_at(to)
   claim are_placed(result, grid)
 
-  visits[visits.size - 1].offset = center
+  last = visits.size - 1
+  (start, end) = (waypoint_at(visits[0].cell, from), waypoint_at(visits[last].cell, to))
+  if last == 0 and from != to { return [start, end] }
+
+  visits[last].offset = Offset(grid, end.cell, to)
   ease(edit visits)
-  visits.map(visit => visit.waypoint(grid))
+  var points = visits.map(visit => visit.waypoint(grid))
+  points[last] = end
+  points[0] = start
+  points
 }
 
 fn Visit.waypoint(self, grid: Grid) -> Waypoint {
   claim result.cell == @cell and result.is_in_cell(grid)
-  claim if identical(@offset, center) { result.is_centered(grid) }
 
   x = coordinate(@cell.column, @offset.x, grid.dx)
   y = coordinate(@cell.row, @offset.y, grid.dy)
@@ -112,7 +145,6 @@ fn Visit.waypoint(self, grid: Grid) -> Waypoint {
 fn coordinate(position: Size, offset: F64, spacing: F64) -> F64 {
   proved require -0.5 <= offset <= 0.5 and spacing > 0.0 and spacing.is_finite()
   claim (F64(position) - 0.5) * spacing <= result <= (F64(position) + 0.5) * spacing
-  claim if offset == 0.0 { result == F64(position) * spacing }
 
   prove F64(position) - 0.5 == F64(position) + -0.5
   (F64(position) + offset) * spacing

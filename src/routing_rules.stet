@@ -7,6 +7,7 @@ pub spec fn can_trace(front: Front, owners: [Int]) -> Bool {
 }
 
 // The points go downhill from `start`, through cells with its label, to where the front started.
+// Only a route that stays in one cell has two points in it.
 pub spec fn is_route(points: [Waypoint], front: Front, owners: [Int], start: Int) -> Bool {
   points.size > 0 and every at, point in points {
     front.grid.index(point.cell) is some(index)
@@ -14,26 +15,31 @@ pub spec fn is_route(points: [Waypoint], front: Front, owners: [Int], start: Int
       and owners.get(index) == owners.get(start)
       and (at > 0 or index == start)
       and if at == points.size - 1 {
-        front.upwind(index).is_start()
+        front.upwind(index).is_start() and point.is_at(front.grid.center(point.cell))
       } else {
-        front.grid.index(points[at + 1].cell) is some(next) and front.is_downhill(index, next)
+        front.grid.index(points[at + 1].cell) is some(next)
+          and (front.is_downhill(index, next) or is_line_in_cell(points))
       }
   }
 }
 
-// Each point is in the cell that it names, and the two ends are at their cells' centers.
+pub spec fn is_line_in_cell(points: [Waypoint]) -> Bool {
+  points.size == 2
+    and points[0].cell == points[1].cell
+    and points[0].position() != points[1].position()
+}
+
+// Each point between the two ends is in the cell that it names.
 pub spec fn are_placed(points: [Waypoint], grid: Grid) -> Bool {
-  points.size > 0
-    and points[0].is_centered(grid)
-    and points[points.size - 1].is_centered(grid)
-    and every point in points { point.is_in_cell(grid) }
+  points.size > 0 and every at in 1..points.size - 1 { points[at].is_in_cell(grid) }
 }
 
-spec fn Waypoint.is_centered(self, grid: Grid) -> Bool {
-  @x == F64(@cell.column) * grid.dx and @y == F64(@cell.row) * grid.dy
+// `==` takes in both zeros, and `identical` a coordinate that isn't a number.
+pub spec fn Waypoint.is_at(self, position: Position) -> Bool {
+  @position() == position or identical(@position(), position)
 }
 
-spec fn Waypoint.is_in_cell(self, grid: Grid) -> Bool {
+pub spec fn Waypoint.is_in_cell(self, grid: Grid) -> Bool {
   (column, row) = (F64(@cell.column), F64(@cell.row))
   (column - 0.5) * grid.dx <= @x <= (column + 0.5) * grid.dx
     and (row - 0.5) * grid.dy <= @y <= (row + 0.5) * grid.dy
@@ -47,7 +53,6 @@ spec fn Visit.is_on(self, front: Front) -> Bool {
 spec fn is_descent(visits: [Visit], front: Front, owners: [Int], start: Int) -> Bool {
   visits.size > 0
     and visits[0].index == start
-    and identical(visits[0].offset, center)
     and (every visit in visits {
       visit.is_on(front) and owners.get(visit.index) == owners.get(start)
     })
@@ -78,6 +83,7 @@ pub proof fn route_is_kept(
   before: List<Int>,
   after: List<Int>,
   start: Size,
+  from: Position,
 ) {
   require can_trace(partial, before) and can_trace(full, after) and full.extends(partial)
   require every index in 0..partial.grid.cell_count {
@@ -85,7 +91,8 @@ pub proof fn route_is_kept(
   }
 
   require partial.has_settled(start)
-  claim if route(partial, before, start) returns a and route(full, after, start) returns b {
+  claim if route(partial, before, start, from) returns a
+      and route(full, after, start, from) returns b {
     identical(a, b)
   }
 
@@ -99,7 +106,8 @@ pub proof fn route_is_kept(
     prove partial.points_downhill(visit.index, partial.upwind(visit.index))
   }
 
-  if descend(partial, before, start) returns a and descend(full, after, start) returns b {
+  if descend(partial, before, start, from) returns a
+      and descend(full, after, start, from) returns b {
     prove every at in 0..min(a.size, b.size) { identical(a[at], b[at]) }
     prove a.size == b.size
     prove identical(a, b)

@@ -17,6 +17,7 @@ test "a position's time allows for where in its cell it lies" {
   partial = scene.march(2.25)
   expect partial.time_at(inside) == arrivals.time_at(inside)
   expect partial.label_at(inside) == arrivals.label_at(inside)
+  expect partial.route_at(inside) == arrivals.route_at(inside)
   expect partial.time_at(Position(2.5, 0.0)) is none
 }
 
@@ -76,7 +77,12 @@ test "neither a limit nor labels change a position's time" (seed: u32, numbers: 
     for position in positions_in(scene.grid, cell) {
       time = full.time_at(position)
       expect unlabeled.time_at(position) == time
-      expect partial.time_at(position) == if partial.time(cell) is none { none } else { time }
+      if partial.time(cell) is none {
+        expect partial.time_at(position) is none and partial.route_at(position) is none
+      } else {
+        expect partial.time_at(position)?.bits() == time?.bits()
+        expect partial.route_at(position) == full.route_at(position)
+      }
     }
   }
 }

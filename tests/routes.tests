@@ -1,5 +1,5 @@
-import fronts { Arrivals, Cell, Grid, Source, Waypoint, march }
-import ./scenes { Numbers, Scene, distance, length, neighbors }
+import fronts { Arrivals, Cell, Grid, Position, Source, Waypoint, march }
+import ./scenes { Numbers, Scene, distance, length, neighbors, positions_in }
 
 test "a route runs from a cell's center to its source's" {
   arrivals = march(Grid(5, 1, dx: 2.0), [1.0, 1.0, 1.0, 0.0, 1.0], [Source { cell: Cell(0, 0) }])
@@ -7,6 +7,16 @@ test "a route runs from a cell's center to its source's" {
     == [(4.0, 0.0), (2.0, 0.0), (0.0, 0.0)]
   expect arrivals.route(Cell(0, 0)) == [Waypoint { cell: Cell(0, 0), x: 0.0, y: 0.0 }]
   expect arrivals.route(Cell(each(3..6), 0)) is none
+}
+
+test "a position's route starts exactly there, and is a straight line within one cell" {
+  arrivals = march(Grid(3, 1), [1.0, 1.0, 0.0], [Source { cell: Cell(0, 0) }])
+  end = Waypoint { cell: Cell(0, 0), x: 0.0, y: 0.0 }
+  expect arrivals.route_at(Position(1.3, -0.5))
+    == [Waypoint { cell: Cell(1, 0), x: 1.3, y: -0.5 }, end]
+  expect arrivals.route_at(Position(0.1, 0.2)) == [Waypoint { ..end, x: 0.1, y: 0.2 }, end]
+  expect arrivals.route_at(Position(0.0, 0.0)) == [end]
+  expect arrivals.route_at(Position(each(1.5, -0.6, F64.nan()), 0.0)) is none
 }
 
 test "a route goes downhill through open cells to its own source" (seed: u32, numbers: Numbers) {
@@ -59,11 +69,22 @@ test "a route refracts by Snell's law" {
 }
 
 fn check_route(scene: Scene, arrivals: Arrivals, cell: Cell) {
-  route = arrivals.route(cell) else panic("a settled cell has a route")
-  expect route[0].cell == cell
+  expect arrivals.route(cell) == arrivals.route_at(scene.grid.center(cell))
+  for position in positions_in(scene.grid, cell) {
+    route = arrivals.route_at(position) else panic("a settled cell has routes")
+    expect route[0].cell == cell and route[0].position() == position
+    is_line = route.size == 2 and route[1].cell == cell and route[1] != route[0]
+    check_waypoints(scene, arrivals, if is_line { route[1..] } else { route[..] })
+  }
+}
+
+fn check_waypoints(scene: Scene, arrivals: Arrivals, route: [Waypoint]) {
+  (cell, last) = (route[0].cell, route.size - 1)
   expect Set.of(route.map(point => point.cell)).size == route.size
-  for point in route {
+  for at, point in route {
     expect scene.is_open(point.cell) and arrivals.label(point.cell) == arrivals.label(cell)
+    expect scene.grid.cell_at(point.position()) == point.cell
+    if at == 0 or at == last { continue }
     expect (point.x / scene.grid.dx - F64(point.cell.column)).abs() < 0.5
     expect (point.y / scene.grid.dy - F64(point.cell.row)).abs() < 0.5
   }
@@ -75,7 +96,7 @@ fn check_route(scene: Scene, arrivals: Arrivals, cell: Cell) {
   }
 
   label = arrivals.label(cell) else panic("a settled cell has a label")
-  last = route.size - 1
+  expect route[last].position() == scene.grid.center(route[last].cell)
   expect scene.sources.has(Source { cell: route[last].cell, label, start: times[last] })
 }
 
