@@ -13,6 +13,7 @@ import ./src/labeling { Label }
 import ./src/marching { Front, Seed }
 import ./src/outlines
 import ./src/problems
+import ./src/rays { Origin }
 import ./src/routing
 import ./src/sampling
 
@@ -25,6 +26,9 @@ pub type Waypoint = routing.Waypoint
 // A front leaves the center of `cell` at the time `start`. Sources may share a label, as the cells
 // of one shoreline would.
 pub data Source { cell: Cell, label: Int = 0, start: F64 = 0.0 }
+
+// A source of the accurate march, whose front leaves `position` at the time `start`.
+pub data PointSource { position: Position, label: Int = 0, start: F64 = 0.0 }
 
 // What a march found. A cell that wasn't settled is unreached: it has zero speed, is cut off from
 // every source, lies past the time limit or is off the grid.
@@ -116,8 +120,27 @@ pub fn march(grid: Grid, speeds: [F64], sources: [Source], limit: F64 = F64.infi
   check_speeds(grid, speeds)
   if limit.is_nan() { fail :bad_limit }
   seeds = seeds_of(grid, speeds, sources)
-  front = marching.spread(grid, speeds, seeds, limit)
+  front = marching.spread(grid, speeds, seeds, [], limit)
   owners = labeling.owners(front, seeds, labels_of(sources))
+  Arrivals { front, owners, speeds }
+}
+
+// Does what `march` does, from sources at any positions, and allows for the curve of each front. A
+// source is due at its cell's center at its start plus the straight walk there.
+pub fn accurate_march(
+  grid: Grid,
+  speeds: [F64],
+  sources: [PointSource],
+  limit: F64 = F64.infinity(),
+) -> Arrivals fails Problem {
+  check_speeds(grid, speeds)
+  if limit.is_nan() { fail :bad_limit }
+  (seeds, origins) = place(grid, speeds, sources)
+  front = marching.spread(grid, speeds, seeds, origins, limit)
+  owners = List.filled_by(grid.cell_count, index => {
+    if front.is_settled(index) { sources[front.ray(index).origin].label } else { 0 }
+  })
+
   Arrivals { front, owners, speeds }
 }
 
@@ -280,6 +303,25 @@ fn seeds_of(grid: Grid, speeds: [F64], sources: [Source]) -> List<Seed> fails Pr
   }
 
   seeds
+}
+
+fn place(grid: Grid, speeds: [F64], sources: [PointSource]) -> (List<Seed>, List<Origin>)
+    fails Problem {
+  require speeds.size == grid.cell_count
+
+  var seeds = List<Seed>(), origins = List<Origin>()
+  for at, source in sources {
+    cell = grid.cell_at(source.position) else fail :source_off_grid(at)
+    index = grid.index(cell) else fail :source_off_grid(at)
+    if speeds[index] == 0.0 { fail :source_blocked(at) }
+    if not source.start.is_finite() { fail :bad_start(at) }
+
+    origin = Origin { cell, position: source.position, start: source.start }
+    seeds.push(Seed { index, time: origin.time_at(grid.center(cell), speeds[index]) })
+    origins.push(origin)
+  }
+
+  (seeds, origins)
 }
 
 fn labels_of(sources: [Source]) -> List<Label> { sources.map(source => Label(source.label)) }

@@ -13,11 +13,11 @@ import ./marching { Front, Seed }
 // This is any Int. The range is for proofs, in which an Int has no limit.
 pub type Label = Int where Int.min_value() <= it <= Int.max_value()
 
-type Stake { label: Int, border: Border }
+pub data Stake { label: Int, border: Border }
 
 // Which way a border leaves a cell, if one came to it. It carries the weight that rounding owes to
 // the label on its row's side, from about -0.5 to 0.5.
-type Border = absent | along_row(F32) | along_column(F32)
+pub type Border = absent | along_row(F32) | along_column(F32)
 
 fn Stake.new(label: Int) -> Stake { Stake { label, border: :absent } }
 
@@ -77,7 +77,7 @@ fn first_stakes(front: Front, seeds: [Seed], labels: [Label]) -> List<Stake> {
 }
 
 // Chooses between the labels of a cell's two upwind neighbors.
-fn contest(in_row: Stake, in_column: Stake, row_weight: F32) -> Stake {
+pub fn contest(in_row: Stake, in_column: Stake, row_weight: F32) -> Stake {
   claim result.label == in_row.label or result.label == in_column.label
 
   if in_row.label == in_column.label { return Stake(in_row.label) }

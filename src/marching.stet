@@ -4,10 +4,11 @@ part marching_rules, marching_proofs
 
 import ./grids { Grid }
 import ./problems { Problem }
+import ./rays { Estimate, Neighbor, Origin, Ray, Target }
 import ./stencils { Stencil }
 
-// A cell where the front starts, and when.
-pub data Seed { index: Size, time: F64 } where time.is_finite()
+// A cell where the front starts, and when. The time is infinite if it has overflowed.
+pub data Seed { index: Size, time: F64 } where time >= F64.min_value()
 
 // An offset along one axis, to a neighbor or to none.
 pub type Step = i8 where -1 <= it <= 1
@@ -26,16 +27,20 @@ type Slot { stage: Stage = :untouched, time: F64 = F64.infinity(), upwind: Upwin
 // A cell is queued again whenever its time improves, and its older entries are skipped.
 type Entry { time: F64, index: Size }
 
-// A front that has spread over a grid. `order` lists the cells as they were settled.
+// A front that has spread over a grid. `order` lists the cells as they were settled. An
+// accurate front has an origin for each seed and a ray for each cell, and a plain one has neither.
 pub type Front {
   pub readonly grid: Grid,
   pub readonly order: List<Size>,
+  pub readonly origins: List<Origin>,
   slots: List<Slot>,
+  rays: List<Ray>,
   queue: Heap<Entry>,
 } where slots.size == grid.cell_count and order.size <= grid.cell_count
 
 // Settles every cell that the front reaches at or before `limit`.
-pub fn spread(grid: Grid, speeds: [F64], seeds: [Seed], limit: F64) -> Front fails Problem {
+pub fn spread(grid: Grid, speeds: [F64], seeds: [Seed], origins: [Origin], limit: F64) -> Front
+    fails Problem {
   require speeds.size == grid.cell_count
   proved require are_speeds(speeds) and not limit.is_nan()
   proved require every seed in seeds { is_seed(seed, speeds) }
@@ -48,14 +53,17 @@ pub fn spread(grid: Grid, speeds: [F64], seeds: [Seed], limit: F64) -> Front fai
   claim if succeeds and limit == F64.infinity() { result.is_finished() }
 
   claim if succeeds {
-    identical(run(seeded(grid, speeds, seeds), speeds, Stencils(grid), limit), some(result))
+    identical(
+      run(seeded(grid, speeds, seeds, origins), speeds, Stencils(grid), limit),
+      some(result),
+    )
   }
 
   claim if succeeds { result.stops_at(limit) }
   claim succeeds or (limit == F64.infinity() and fails :overflow(_))
   claim terminates
 
-  var front = seeded(grid, speeds, seeds)
+  var front = seeded(grid, speeds, seeds, origins)
   spec start = front
   stencils = Stencils(grid)
   while front.queue.peek() is some(entry) and entry.time <= limit {
@@ -81,7 +89,7 @@ pub fn spread(grid: Grid, speeds: [F64], seeds: [Seed], limit: F64) -> Front fai
   front
 }
 
-fn seeded(grid: Grid, speeds: [F64], seeds: [Seed]) -> Front {
+fn seeded(grid: Grid, speeds: [F64], seeds: [Seed], origins: [Origin]) -> Front {
   proved require speeds.size == grid.cell_count and are_speeds(speeds)
   proved require every seed in seeds { is_seed(seed, speeds) }
   claim identical(result.grid, grid) and result.order.is_empty()
@@ -89,11 +97,23 @@ fn seeded(grid: Grid, speeds: [F64], seeds: [Seed]) -> Front {
   claim result.grows_from(seeds) and result.leads_back()
   claim result.keeps_up_with(seeds) and result.starts_at(seeds)
 
-  var front = Front { grid, order: [], slots: List.filled(speeds.size, Slot {}), queue: Heap() }
-  for seed in seeds {
+  var front = Front {
+    grid,
+    order: [],
+    origins,
+    slots: List.filled(speeds.size, Slot {}),
+    rays: List.filled(if origins.is_empty() { 0 } else { speeds.size }, Ray {
+      origin: 0,
+      top_speed: 0.0,
+    }),
+    queue: Heap(),
+  }
+
+  for origin, seed in seeds {
     invariant identical(front.grid, grid) and front.order.is_empty()
 
-    front.offer(seed.index, seed.time, Upwind {})
+    ray = Ray { origin, top_speed: speeds[seed.index] }
+    front.offer_estimate(seed.index, Estimate { time: seed.time, upwind: Upwind {}, ray })
   }
 
   front
@@ -122,6 +142,14 @@ pub fn Front.is_settled(self, index: Size) -> Bool {
   require index < @grid.cell_count
 
   @slots[index].stage is :settled
+}
+
+pub fn Front.is_accurate(self) -> Bool { not @origins.is_empty() }
+
+pub fn Front.ray(self, index: Size) -> Ray {
+  proved require @is_accurate() and index < @grid.cell_count
+
+  @rays[index]
 }
 
 fn is_earlier(a: Entry, b: Entry) -> Bool { a.time < b.time }
@@ -260,13 +288,35 @@ inline fn Front.enter(
   if speed == 0.0 or @is_settled(index) { return }
 
   side = @earlier_side(index, across)
-  if side != 0
+  if @is_accurate() {
+    @offer_estimate(index, @estimate(index, back, side, across.is_row, speeds))
+  } else if side != 0
       and stencil.oblique(speed, now - @slots[index + side * across.stride].time)
         is some(crossing) {
     @offer(index, now + crossing.delay, upwind_of(back, side, crossing.weight, across))
   } else {
     @offer(index, now + stencil.straight(speed), upwind_of(back, 0, 1.0, across))
   }
+}
+
+// Works out an accurate time from the neighbor a step `back`, and any that's a step to the `side`.
+fn Front.estimate(
+  self,
+  index: Size,
+  back: Step,
+  side: Step,
+  is_side_in_row: Bool,
+  speeds: [F64],
+) -> Estimate {
+  target = Target { grid: @grid, cell: @grid.cell(index), speed: speeds[index] }
+  latest = @neighbor(index, not is_side_in_row, back, speeds)
+  other = if side == 0 { none } else { some(@neighbor(index, is_side_in_row, side, speeds)) }
+  rays.estimate(target, latest, other, @origins)
+}
+
+fn Front.neighbor(self, index: Size, is_in_row: Bool, step: Step, speeds: [F64]) -> Neighbor {
+  at = index + step * if is_in_row { 1 } else { @grid.columns }
+  Neighbor { is_in_row, step, time: @slots[at].time, speed: speeds[at], ray: @rays[at] }
 }
 
 fn upwind_of(back: Step, side: Step, back_weight: F64, across: Line) -> Upwind {
@@ -290,6 +340,14 @@ fn Front.earlier_side(self, index: Size, line: Line) -> Step {
   if has_previous { -1 } else { 0 }
 }
 
+// Offers a time, and in an accurate march keeps the ray of the one that's taken.
+fn Front.offer_estimate(edit self, index: Size, estimate: Estimate) {
+  if @is_accurate() and @slots[index].would_take(estimate.time) { @rays[index] = estimate.ray }
+  @offer(index, estimate.time, estimate.upwind)
+}
+
+fn Slot.would_take(self, time: F64) -> Bool { @stage is :untouched or time < @time }
+
 // Queues a cell that isn't settled, unless it's already due as early.
 fn Front.offer(edit self, index: Size, time: F64, upwind: Upwind) {
   proved require @is_ordered() and @has_entries() and @has_reached(time) and time >= F64.min_value()
@@ -308,7 +366,7 @@ fn Front.offer(edit self, index: Size, time: F64, upwind: Upwind) {
     other == index or identical(@slots[other], (old @slots)[other])
   }
 
-  if @slots[index].stage is :untouched or time < @slots[index].time {
+  if @slots[index].would_take(time) {
     @slots[index] = Slot { stage: :queued, time, upwind }
     @queue.push(Entry { time, index }, is_earlier)
   }

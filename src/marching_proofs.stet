@@ -62,15 +62,16 @@ pub proof fn longer_spread_extends(
   grid: Grid,
   speeds: [F64],
   seeds: [Seed],
+  origins: [Origin],
   short: F64,
   long: F64,
 ) {
   require speeds.size == grid.cell_count and are_speeds(speeds) and short <= long
   require every seed in seeds { is_seed(seed, speeds) }
-  claim if spread(grid, speeds, seeds, short) returns a
-      and spread(grid, speeds, seeds, long) returns b {
+  claim if spread(grid, speeds, seeds, origins, short) returns a
+      and spread(grid, speeds, seeds, origins, long) returns b {
     b.extends(a) and b.adds_nothing_by(short, a)
   }
 
-  longer_run_extends(seeded(grid, speeds, seeds), speeds, Stencils(grid), short, long)
+  longer_run_extends(seeded(grid, speeds, seeds, origins), speeds, Stencils(grid), short, long)
 }

@@ -1,6 +1,6 @@
 // Random scenes for the tests to share.
 
-import fronts { Arrivals, Cell, Grid, Position, Source, Waypoint }
+import fronts { Arrivals, Cell, Grid, PointSource, Position, Source, Waypoint }
 import math { tau }
 import random { Rng }
 
@@ -98,6 +98,10 @@ pub fn positions_in(grid: Grid, cell: Cell) -> List<Position> {
 
   // With the very smallest spacing, some of those round into another cell.
   around.filter(position => grid.cell_at(position) == cell)
+}
+
+pub fn source_at(x: F64, y: F64, label: Int = 0, start: F64 = 0.0) -> PointSource {
+  PointSource { position: Position(x, y), label, start }
 }
 
 pub fn is_near(time: F64?, expected: F64, tolerance: F64) -> Bool {

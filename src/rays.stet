@@ -1,0 +1,200 @@
+// How the accurate march works out a cell's time from its settled neighbors.
+//
+// The plain march takes the front to be straight, and most of its error comes from that. Here each
+// cell remembers which source its front came from, and so how curved that is. A neighbor's time is
+// moved back to when the front's tangent passed it, and then the same quadratic is solved. On even
+// ground, that's exact. Times still only pass between neighbors, so no wall or slow cell is
+// skipped.
+
+import ./grids { Cell, Grid, Position }
+import ./labeling { Border, Stake }
+import ./marching { Step, Upwind }
+import ./stencils { Stencil }
+
+// Where and when a source's front begins.
+pub data Origin { cell: Cell, position: Position, start: F64 }
+
+// Returns when a straight walk from the origin would get to a position.
+pub fn Origin.time_at(self, position: Position, speed: F64) -> F64 {
+  @start + @position.distance_to(position) / speed
+}
+
+// A direction, as a vector whose length is 1.
+pub data Heading { x: F64, y: F64 }
+
+// How the front came to a cell. `origin` is a position in the list of sources, and `top_speed` is
+// the highest speed on the way from there. Where the front starts, the heading means nothing.
+pub data Ray {
+  origin: Size,
+  top_speed: F64,
+  heading: Heading = Heading { x: 1.0, y: 0.0 },
+  border: Border = :absent,
+}
+
+// The cell whose time is wanted.
+pub data Target { grid: Grid, cell: Cell, speed: F64 }
+
+// A settled cell that's a `step` away from the target, in its row or else in its column.
+pub data Neighbor { is_in_row: Bool, step: Step, time: F64, speed: F64, ray: Ray }
+
+pub data Estimate { time: F64, upwind: Upwind, ray: Ray }
+
+// Estimates a cell's time from the neighbor that has just been settled, and any on the other axis.
+pub fn estimate(target: Target, latest: Neighbor, other: Neighbor?, origins: [Origin]) -> Estimate {
+  var best = target.from_one(latest, origins[latest.ray.origin])
+  if other is some(side) {
+    (in_row, in_column) = if latest.is_in_row { (latest, side) } else { (side, latest) }
+    if target.from_two(in_row, in_column, origins) is some(both) and not (best.time < both.time) {
+      best = both
+    }
+  }
+
+  // A step never goes back in time, or takes longer than at the slower cell's speed.
+  slowest = latest.time + target.spacing(latest) / min(target.speed, latest.speed)
+  Estimate { ..best, time: if best.time < slowest { max(best.time, latest.time) } else { slowest } }
+}
+
+// A front that comes from just one neighbor heads straight across, except in its origin's own row
+// or column. There it slants, since the origin needn't be level with the centers.
+fn Target.from_one(self, neighbor: Neighbor, origin: Origin) -> Estimate {
+  top_speed = max(neighbor.ray.top_speed, @speed)
+  var leg = @leg(neighbor), sine = 0.0
+  is_in_line = origin.cell.row == @cell.row or origin.cell.column == @cell.column
+  if is_in_line and @leads_toward(neighbor, origin.cell) {
+    sight = @sight(origin)
+    leg.departure -= @bulge(neighbor, origin, sight)
+
+    // By Snell's law, it slants less in a slower cell. So a slow strip costs its whole crossing.
+    sine =
+      (if neighbor.is_in_row { sight.heading.y } else { sight.heading.x }) * (@speed / top_speed)
+  }
+
+  cosine = (1.0 - sine * sine).sqrt()
+  forward = -F64(neighbor.step) * cosine
+  (upwind, heading) = if neighbor.is_in_row {
+    (Upwind { x: neighbor.step, x_weight: 1.0 }, Heading { x: forward, y: sine })
+  } else {
+    (Upwind { y: neighbor.step }, Heading { x: sine, y: forward })
+  }
+
+  ray = Ray { origin: neighbor.ray.origin, top_speed, heading }
+  Estimate { time: leg.departure + leg.duration * cosine, upwind, ray }
+}
+
+// Says whether the step to a neighbor leads toward a cell.
+fn Target.leads_toward(self, neighbor: Neighbor, cell: Cell) -> Bool {
+  (here, there) = if neighbor.is_in_row {
+    (@cell.column, cell.column)
+  } else {
+    (@cell.row, cell.row)
+  }
+
+  if neighbor.step < 0 { there < here } else { there > here }
+}
+
+// Returns none if the neighbors' times are too far apart for one front to have passed both.
+fn Target.from_two(self, in_row: Neighbor, in_column: Neighbor, origins: [Origin]) -> Estimate? {
+  by_row = @solve(in_row, in_column, in_row.ray, origins[in_row.ray.origin])
+  if in_row.ray.origin == in_column.ray.origin { return by_row }
+
+  by_column = @solve(in_row, in_column, in_column.ray, origins[in_column.ray.origin])
+  first = by_row else return by_column
+  second = by_column else return by_row
+
+  // The border between two sources follows the front, as in the plain march. But a source loses a
+  // cell that it couldn't have got to first even at its top speed, so even ground has exact
+  // borders.
+  stake = labeling.contest(in_row.ray.stake(), in_column.ray.stake(), first.upwind.x_weight)
+  (winner, loser) = if stake.label == first.ray.origin { (first, second) } else { (second, first) }
+  soonest = origins[winner.ray.origin].time_at(@grid.center(@cell), winner.ray.top_speed)
+  if loser.time < soonest { return loser }
+  Estimate { ..winner, ray: Ray { ..winner.ray, border: stake.border } }
+}
+
+fn Ray.stake(self) -> Stake { Stake { label: @origin, border: @border } }
+
+// Solves the quadratic for a front that's curved around the origin of one neighbor's ray.
+fn Target.solve(
+  self,
+  in_row: Neighbor,
+  in_column: Neighbor,
+  ray: Ray,
+  origin: Origin,
+) -> Estimate? {
+  sight = @sight(origin)
+  var x = @leg(in_row), y = @leg(in_column)
+  x.departure -= @bulge(in_row, origin, sight)
+  y.departure -= @bulge(in_column, origin, sight)
+
+  is_x_later = x.departure >= y.departure
+  (later, earlier) = if is_x_later { (x, y) } else { (y, x) }
+  if not (later.is_measurable() and earlier.is_measurable()) { return none }
+  lag = later.departure - earlier.departure
+  crossing = try Stencil(later.duration, earlier.duration).oblique(1.0, lag)
+
+  x_weight = if is_x_later { crossing.weight } else { 1.0 - crossing.weight }
+  upwind = Upwind { x: in_row.step, y: in_column.step, x_weight: F32(x_weight) }
+  top_speed = max(ray.top_speed_between(in_row.ray, in_column.ray, x_weight), @speed)
+
+  // Neighbors on two different fronts give a time that's earlier than either front's. Among many
+  // sources, that would build up.
+  time = later.departure + crossing.delay
+  soonest = origin.start + sight.distance / top_speed
+  heading = if time <= soonest {
+    sight.heading
+  } else {
+    Heading {
+      x: -F64(in_row.step) * (later.departure - x.departure + crossing.delay) / x.duration,
+      y: -F64(in_column.step) * (later.departure - y.departure + crossing.delay) / y.duration,
+    }
+  }
+
+  Estimate { time: max(time, soonest), upwind, ray: Ray { origin: ray.origin, top_speed, heading } }
+}
+
+// Taking the higher of the two would carry one fast cell's speed over a whole quarter of the grid.
+fn Ray.top_speed_between(self, in_row: Ray, in_column: Ray, row_weight: F64) -> F64 {
+  if in_row.origin != in_column.origin { return @top_speed }
+  in_column.top_speed + row_weight * (in_row.top_speed - in_column.top_speed)
+}
+
+// The straight line from an origin to the target's center.
+type Sight { distance: F64, heading: Heading }
+
+fn Target.sight(self, origin: Origin) -> Sight {
+  (from, to) = (origin.position, @grid.center(@cell))
+  distance = from.distance_to(to)
+  Sight {
+    distance,
+    heading: Heading { x: (to.x - from.x) / distance, y: (to.y - from.y) / distance },
+  }
+}
+
+// Returns how much later a circular front passes a neighbor than its tangent at the target would. A
+// front that has turned back toward its origin isn't curved around it.
+fn Target.bulge(self, neighbor: Neighbor, origin: Origin, sight: Sight) -> F64 {
+  if not @leads_toward(neighbor, origin.cell) { return 0.0 }
+
+  center = @grid.center(@cell)
+  shift = F64(neighbor.step) * @spacing(neighbor)
+  (x, y) = if neighbor.is_in_row { (shift, 0.0) } else { (0.0, shift) }
+  gain = origin.position.distance_to(Position(center.x + x, center.y + y)) - sight.distance
+  (gain - x * sight.heading.x - y * sight.heading.y) / neighbor.ray.top_speed
+}
+
+// A straight step from a neighbor. A slanted front takes only part of the duration.
+type Leg { departure: F64, duration: F64 }
+
+// Half of a step is in each cell. What a slower neighbor adds goes in the departure, since a front
+// that's slanted in the target still crossed that neighbor nearly straight.
+fn Target.leg(self, neighbor: Neighbor) -> Leg {
+  (inside, outside) = (@spacing(neighbor) / @speed, @spacing(neighbor) / neighbor.speed)
+  extra = (outside - inside) / 2.0
+  Leg { departure: neighbor.time + max(extra, 0.0), duration: inside + min(extra, 0.0) }
+}
+
+fn Leg.is_measurable(self) -> Bool { @duration > 0.0 and @duration.is_finite() }
+
+fn Target.spacing(self, neighbor: Neighbor) -> F64 {
+  if neighbor.is_in_row { @grid.dx } else { @grid.dy }
+}
