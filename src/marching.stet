@@ -152,6 +152,16 @@ pub fn Front.ray(self, index: Size) -> Ray {
   @rays[index]
 }
 
+// Returns where and when the front began, for a cell where it starts or any cell of an accurate
+// one.
+pub fn Front.origin(self, index: Size) -> Origin {
+  proved require @has_settled(index)
+
+  if @is_accurate() { return @origins[@rays[index].origin] }
+  cell = @grid.cell(index)
+  Origin { cell, position: @grid.center(cell), start: @slots[index].time }
+}
+
 fn is_earlier(a: Entry, b: Entry) -> Bool { a.time < b.time }
 
 // The stencil for a step along each axis.

@@ -31,6 +31,24 @@ pub data Ray {
   border: Border = :absent,
 }
 
+// Returns how much farther the front travels to a position than to its cell's center. The front is
+// a circle, which on even ground is around the origin. A slower cell flattens it.
+pub fn Ray.distance_past(
+  self,
+  origin: Origin,
+  center: Position,
+  speed: F64,
+  position: Position,
+) -> F64 {
+  radius = origin.position.distance_to(center) * (@top_speed / speed)
+  (x, y) = (position.x - center.x, position.y - center.y)
+
+  // This is the difference of two radii, in a form that doesn't cancel when they're large.
+  (outward_x, outward_y) = (@heading.x + x / radius, @heading.y + y / radius)
+  total = 1.0 + outward_x.hypot(outward_y)
+  x * ((@heading.x + outward_x) / total) + y * ((@heading.y + outward_y) / total)
+}
+
 // The cell whose time is wanted.
 pub data Target { grid: Grid, cell: Cell, speed: F64 }
 
@@ -41,28 +59,47 @@ pub data Estimate { time: F64, upwind: Upwind, ray: Ray }
 
 // Estimates a cell's time from the neighbor that has just been settled, and any on the other axis.
 pub fn estimate(target: Target, latest: Neighbor, other: Neighbor?, origins: [Origin]) -> Estimate {
-  var best = target.from_one(latest, origins[latest.ray.origin])
-  if other is some(side) {
-    (in_row, in_column) = if latest.is_in_row { (latest, side) } else { (side, latest) }
-    if target.from_two(in_row, in_column, origins) is some(both) and not (best.time < both.time) {
-      best = both
-    }
+  from_both = match other {
+    some(side) if latest.is_in_row => target.from_two(latest, side, origins)
+    some(side) => target.from_two(side, latest, origins)
+    none => none
   }
+
+  var best = from_both else target.from_one(latest, origins[latest.ray.origin])
 
   // A step never goes back in time, or takes longer than at the slower cell's speed.
   slowest = latest.time + target.spacing(latest) / min(target.speed, latest.speed)
-  Estimate { ..best, time: if best.time < slowest { max(best.time, latest.time) } else { slowest } }
+  best.time = if best.time < slowest { max(best.time, latest.time) } else { slowest }
+  if target.direct_heading(best, origins[best.ray.origin]) is some(heading) {
+    best.ray.heading = heading
+  }
+
+  best
 }
 
-// A front that comes from just one neighbor heads straight across, except in its origin's own row
-// or column. There it slants, since the origin needn't be level with the centers.
+// A front is taken to have come straight if it lost at most this much of a crossing on the way.
+const max_direct_delay = 0.01
+
+// Returns the heading of a front that came straight from its origin, at the cell's own speed.
+// That's surer than the neighbors' times, which can tie on very narrow cells, or belong to other
+// fronts.
+fn Target.direct_heading(self, estimate: Estimate, origin: Origin) -> Heading? {
+  if @speed < estimate.ray.top_speed { return none }
+
+  sight = @sight(origin)
+  longest = sight.distance + max_direct_delay * max(@grid.dx, @grid.dy)
+  if estimate.time <= origin.start + longest / @speed { sight.heading } else { none }
+}
+
+// A front that comes from just one neighbor runs along their row or column. Near its origin's, it
+// still slants, since it needn't have begun level with the centers.
 fn Target.from_one(self, neighbor: Neighbor, origin: Origin) -> Estimate {
   top_speed = max(neighbor.ray.top_speed, @speed)
   var leg = @leg(neighbor), sine = 0.0
-  is_in_line = origin.cell.row == @cell.row or origin.cell.column == @cell.column
-  if is_in_line and @leads_toward(neighbor, origin.cell) {
-    sight = @sight(origin)
-    leg.departure -= @bulge(neighbor, origin, sight)
+  if @leads_toward(neighbor, origin.cell) and @entry(neighbor, origin) is some(position) {
+    in_line = Origin { ..origin, position }
+    sight = @sight(in_line)
+    leg.departure -= @bulge(neighbor, in_line, sight)
 
     // By Snell's law, it slants less in a slower cell. So a slow strip costs its whole crossing.
     sine =
@@ -79,6 +116,20 @@ fn Target.from_one(self, neighbor: Neighbor, origin: Origin) -> Estimate {
 
   ray = Ray { origin: neighbor.ray.origin, top_speed, heading }
   Estimate { time: leg.departure + leg.duration * cosine, upwind, ray }
+}
+
+// Returns where a front got into the row or column that the target shares with a neighbor, if its
+// origin is there or in the next one. From near their border, either may be settled first.
+fn Target.entry(self, neighbor: Neighbor, origin: Origin) -> Position? {
+  Position { x, y } = origin.position
+  (center, half_x, half_y) = (@grid.center(@cell), @grid.dx / 2.0, @grid.dy / 2.0)
+  if neighbor.is_in_row {
+    if not (@cell.row - 1 <= origin.cell.row <= @cell.row + 1) { return none }
+    Position(x, y.clamp(center.y - half_y, center.y + half_y))
+  } else {
+    if not (@cell.column - 1 <= origin.cell.column <= @cell.column + 1) { return none }
+    Position(x.clamp(center.x - half_x, center.x + half_x), y)
+  }
 }
 
 // Says whether the step to a neighbor leads toward a cell.
@@ -135,20 +186,15 @@ fn Target.solve(
   x_weight = if is_x_later { crossing.weight } else { 1.0 - crossing.weight }
   upwind = Upwind { x: in_row.step, y: in_column.step, x_weight: F32(x_weight) }
   top_speed = max(ray.top_speed_between(in_row.ray, in_column.ray, x_weight), @speed)
+  heading = Heading {
+    x: -F64(in_row.step) * (later.departure - x.departure + crossing.delay) / x.duration,
+    y: -F64(in_column.step) * (later.departure - y.departure + crossing.delay) / y.duration,
+  }
 
   // Neighbors on two different fronts give a time that's earlier than either front's. Among many
   // sources, that would build up.
   time = later.departure + crossing.delay
   soonest = origin.start + sight.distance / top_speed
-  heading = if time <= soonest {
-    sight.heading
-  } else {
-    Heading {
-      x: -F64(in_row.step) * (later.departure - x.departure + crossing.delay) / x.duration,
-      y: -F64(in_column.step) * (later.departure - y.departure + crossing.delay) / y.duration,
-    }
-  }
-
   Estimate { time: max(time, soonest), upwind, ray: Ray { origin: ray.origin, top_speed, heading } }
 }
 

@@ -13,9 +13,15 @@ pub fn time(front: Front, index: Size, speed: F64, position: Position) -> F64 {
   at_center = front.settled_time(index)
   center = front.grid.center(front.grid.cell(index))
   if position == center { return at_center }
+  if front.upwind(index).is_start() { return front.origin(index).time_at(position, speed) }
 
   walk = center.distance_to(position) / speed
-  if front.upwind(index).is_start() { return at_center + walk }
+  if front.is_accurate() {
+    origin = front.origin(index)
+    farther = front.ray(index).distance_past(origin, center, speed, position)
+    return max(within(walk, at_center, at_center + farther / speed), origin.start)
+  }
+
   held_back(front, index, within(walk, at_center, at_center + rise(front, index, center, position)))
 }
 

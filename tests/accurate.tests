@@ -25,6 +25,7 @@ test "a source is due at its cell's center after the walk there" {
   arrivals = accurate_march(grid, [1.0; 21], sources)
   expect arrivals.time(Cell(0, 0)) == 0.25
   expect arrivals.time(Cell(20, 0)) == 2.25 and arrivals.label(Cell(20, 0)) == 3
+  expect arrivals.time_at(Position(20.25, 0.0)) == 2.0
   expect arrivals.labels().all(label => label == 1 or label == 3)
 
   partial = accurate_march(grid, [1.0; 21], sources, limit: 0.2)
