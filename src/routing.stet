@@ -8,7 +8,7 @@ part routing_rules
 
 import ./grids { Cell, Grid, Position }
 import ./labeling
-import ./marching { Front, Upwind }
+import ./marching { Front, Step, Upwind }
 
 // A point on a route, and the cell that it's in. The center of a cell is at x = column * dx and
 // y = row * dy.
@@ -24,24 +24,31 @@ fn waypoint_at(cell: Cell, position: Position) -> Waypoint {
 type Offset { x: F64, y: F64 }
   claim -0.5 <= @x <= 0.5 and -0.5 <= @y <= 0.5
 
+// Rounding can carry a position that's on a side just past it.
 fn Offset.new(grid: Grid, cell: Cell, position: Position) -> Offset {
   center = grid.center(cell)
   Offset {
-    x: between_sides((position.x - center.x) / grid.dx),
-    y: between_sides((position.y - center.y) / grid.dy),
+    x: limited((position.x - center.x) / grid.dx, 0.5),
+    y: limited((position.y - center.y) / grid.dy, 0.5),
   }
 }
 
-// Rounding can carry a position that's on a side just past it.
-fn between_sides(offset: F64) -> F64 {
-  if offset.abs() <= 0.5 { offset } else { (0.5).copysign(offset) }
+fn limited(offset: F64, bound: F64) -> F64 {
+  if offset < -bound { -bound } else if offset <= bound { offset } else { bound }
 }
 
 type Visit { index: Size, cell: Cell, offset: Offset }
   claim Size.of(@cell.column) is not none and Size.of(@cell.row) is not none
 
+// How a route is smoothed. The plain march's routes from centers are rounded. Near an end that's
+// off center, that would put a kink in a straight line, so all other routes are pulled taut.
+type Easing = rounded | taut
+
 // Waypoints keep just inside their cells, so that a route along a wall doesn't touch it.
-const max_offset = 0.49
+table Easing.max_offset(self) -> F64 {
+  :rounded => 0.49
+  :taut    => 0.4999
+}
 
 // This many rounds spread a turn over about five waypoints on each side.
 const easing_rounds = 16
@@ -54,7 +61,9 @@ pub fn route(front: Front, owners: [Int], start: Size, from: Position) -> List<W
 
   visits = descend(front, owners, start, from)
   end = visits[visits.size - 1]
-  waypoints(front.grid, visits, from, front.grid.center(end.cell))
+  is_centered = not front.is_accurate() and from == front.grid.center(visits[0].cell)
+  easing: Easing = if is_centered { :rounded } else { :taut }
+  waypoints(front.grid, visits, from, front.origin(end.index).position, easing)
 }
 
 // Lists where a route enters each cell, except that it starts at `from`.
@@ -104,16 +113,48 @@ fn next_visit(front: Front, owners: [Int], visit: Visit) -> Visit? {
   may_use_column = upwind.y != 0 and owners[in_column] == owners[index]
   if not may_use_row and not may_use_column { return none }
 
-  uses_row = may_use_row and (not may_use_column or meets_row_neighbor_first(entry, upwind))
-  exit = exit_point(entry, upwind, uses_row)
+  course = if front.is_accurate() { aim(front, visit) else upwind } else { upwind }
+  uses_row = may_use_row and (not may_use_column or meets_row_neighbor_first(entry, course))
+  exit = exit_point(entry, course, uses_row)
   next = if uses_row { in_row } else { in_column }
   offset = if uses_row { Offset { ..exit, x: -exit.x } } else { Offset { ..exit, y: -exit.y } }
   Visit { index: next, cell: front.grid.cell(next), offset }
 }
 
+// An accurate front's rays converge, so the way back depends on where in its cell a route is.
+// Returns none if that way would lead away from an upwind neighbor.
+fn aim(front: Front, visit: Visit) -> Upwind? {
+  proved require front.is_accurate() and front.has_settled(visit.index)
+
+  (grid, upwind, heading) = (front.grid, front.upwind(visit.index), front.ray(visit.index).heading)
+  radius = front.origin(visit.index).position.distance_to(grid.center(visit.cell))
+  columns = -radius * heading.x / grid.dx - visit.offset.x
+  rows = -radius * heading.y / grid.dy - visit.offset.y
+  x_weight = columns.abs() / (columns.abs() + rows.abs())
+  if x_weight.is_nan() or columns * F64(upwind.x) < 0.0 or rows * F64(upwind.y) < 0.0 {
+    return none
+  }
+
+  Upwind {
+    x: step_toward(columns, upwind.x),
+    y: step_toward(rows, upwind.y),
+    x_weight: F32(x_weight),
+  }
+}
+
+fn step_toward(cells: F64, upwind: Step) -> Step {
+  if cells < 0.0 { -1 } else if cells > 0.0 { 1 } else { upwind }
+}
+
 // Smooths a descent, and puts its ends at exactly two positions. If they're apart in one cell, that
 // cell gets a waypoint for each.
-fn waypoints(grid: Grid, take visits: List<Visit>, from: Position, to: Position) -> List<Waypoint> {
+fn waypoints(
+  grid: Grid,
+  take visits: List<Visit>,
+  from: Position,
+  to: Position,
+  easing: Easing,
+) -> List<Waypoint> {
   proved require visits.size > 0
   spec count = (old visits).size
 
@@ -127,7 +168,7 @@ fn waypoints(grid: Grid, take visits: List<Visit>, from: Position, to: Position)
   if last == 0 and from != to { return [start, end] }
 
   visits[last].offset = Offset(grid, end.cell, to)
-  ease(edit visits)
+  ease(edit visits, easing)
   var points = visits.map(visit => visit.waypoint(grid))
   points[last] = end
   points[0] = start
@@ -190,23 +231,41 @@ fn exit_point(entry: Offset, upwind: Upwind, uses_row: Bool) -> Offset {
 
 // Draws each point toward the middle of those beside it, as far as its cell allows. This rounds off
 // the hook that a route has near a source, where the front is too curved for the grid.
-fn ease(edit visits: [Visit]) {
+fn ease(edit visits: [Visit], easing: Easing) {
   claim is_eased(visits, old visits)
 
+  bound = easing.max_offset()
   for _ in 0..easing_rounds {
     invariant is_eased(visits, old visits)
 
     for at in 1..visits.size - 1 {
       invariant is_eased(visits, old visits)
 
-      (x_before, y_before) = visits[at - 1].seen_from(visits[at])
-      (x_after, y_after) = visits[at + 1].seen_from(visits[at])
-      visits[at].offset = Offset {
-        x: ((x_before + x_after) / 2.0).clamp(-max_offset, max_offset),
-        y: ((y_before + y_after) / 2.0).clamp(-max_offset, max_offset),
+      (before, after) = (visits[at - 1].seen_from(visits[at]), visits[at + 1].seen_from(visits[at]))
+      (x, y) = match easing {
+        :rounded => ((before.0 + after.0) / 2.0, (before.1 + after.1) / 2.0)
+        :taut => middle_in_cell(before, after, bound)
       }
+
+      visits[at].offset = Offset { x: limited(x, bound), y: limited(y, bound) }
     }
   }
+}
+
+// Returns the point of a line that's nearest its middle while within `bound` of the center on both
+// axes. If the line misses that square, it's a point that faces the square's corner.
+fn middle_in_cell(from: (F64, F64), to: (F64, F64), bound: F64) -> (F64, F64) {
+  (x, y) = (part_within(from.0, to.0, bound), part_within(from.1, to.1, bound))
+  (enters, leaves) = (max(x.0, y.0), min(x.1, y.1))
+  part = (0.5).clamp(min(enters, leaves), max(enters, leaves))
+  (from.0 + part * (to.0 - from.0), from.1 + part * (to.1 - from.1))
+}
+
+// Returns the first and last parts of the way between two offsets that are within `bound` of zero.
+fn part_within(from: F64, to: F64, bound: F64) -> (F64, F64) {
+  if from == to { return (0.0, 1.0) }
+  (low, high) = ((-bound - from) / (to - from), (bound - from) / (to - from))
+  (min(low, high).clamp(0.0, 1.0), max(low, high).clamp(0.0, 1.0))
 }
 
 // Returns how far the point is from the center of another's cell, in cells.

@@ -15,7 +15,7 @@ pub spec fn is_route(points: [Waypoint], front: Front, owners: [Int], start: Int
       and owners.get(index) == owners.get(start)
       and (at > 0 or index == start)
       and if at == points.size - 1 {
-        front.upwind(index).is_start() and point.is_at(front.grid.center(point.cell))
+        front.upwind(index).is_start() and point.is_at(front.origin(index).position)
       } else {
         front.grid.index(points[at + 1].cell) is some(next)
           and (front.is_downhill(index, next) or is_line_in_cell(points))

@@ -1,26 +1,15 @@
 // The accurate march's times at positions, against exact answers.
 
-import fronts { Arrivals, Grid, PointSource, Position, accurate_march }
+import fronts { Arrivals, Cell, Grid, PointSource, Position, accurate_march }
 import math { tau }
 import random { Rng }
-import ./scenes { is_near, positions_in, source_at }
+import ./scenes { draw_position, is_near, positions_in, source_at }
 
 // How high a cell is, for a width of 1.
 const heights = [1.0, 1.0, 0.7, 0.2, 0.01, 1e-9, 3.0, 40.0]
 
 fn draw_grid(edit rng: Rng, max_side: Size) -> Grid {
   Grid(rng.between(1, max_side), rng.between(1, max_side), 1.0, heights[rng.below(heights.size)])
-}
-
-// Half of these are on a center or a border, where neighbors tie.
-fn draw_offset(edit rng: Rng) -> F64 {
-  if rng.chance(0.5) { rng.float() - 0.5 } else { -0.5 * F64(rng.below(2)) }
-}
-
-fn draw_position(edit rng: Rng, grid: Grid) -> Position {
-  cell = grid.cell(rng.below(grid.cell_count))
-  (x, y) = (draw_offset(edit rng), draw_offset(edit rng))
-  Position((F64(cell.column) + x) * grid.dx, (F64(cell.row) + y) * grid.dy)
 }
 
 fn time_at(arrivals: Arrivals, position: Position) -> F64 {
@@ -67,6 +56,7 @@ test "each of two sources has its own times" {
   arrivals = accurate_march(grid, grid.map(_ => 1.0), sources)
   (position, label, time) = each((Position(16.4, 28.0), 1, 10.0), (Position(24.4, 28.0), 2, 11.0))
   expect arrivals.label_at(position) == label and is_near(arrivals.time_at(position), time, 1e-9)
+  expect arrivals.route_at(position)?.last()?.position() == sources[label - 1].position
 }
 
 test "a source that's three crossings ahead has its true time and its label" (seed: u32) {
@@ -116,6 +106,7 @@ test "a wall right beside a source stops its front" {
   speeds = grid.map(cell => if cell.column == 4 and cell.row < 8 { 0.0 } else { 1.0 })
   arrivals = accurate_march(grid, speeds, sources)
   expect 16.0 <= time_at(arrivals, Position(4.6, 0.0)) <= 19.0
+  expect arrivals.route_at(Position(4.6, 0.0))?.any(point => point.cell == Cell(4, 8)) == true
   expect arrivals.time_at(Position(3.5, 0.0)) is none
 
   closed = grid.map(cell => if cell.column == 4 { 0.0 } else { 1.0 })

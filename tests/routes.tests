@@ -1,5 +1,10 @@
-import fronts { Arrivals, Cell, Grid, Position, Source, Waypoint, march }
-import ./scenes { Numbers, Scene, distance, length, neighbors, positions_in }
+import fronts {
+  Arrivals, Cell, Grid, PointSource, Position, Source, Waypoint, accurate_march, march,
+}
+import random
+import ./scenes {
+  Method, Numbers, Scene, distance, draw_position, length, neighbors, positions_in, source_at,
+}
 
 test "a route runs from a cell's center to its source's" {
   arrivals = march(Grid(5, 1, dx: 2.0), [1.0, 1.0, 1.0, 0.0, 1.0], [Source { cell: Cell(0, 0) }])
@@ -20,13 +25,13 @@ test "a position's route starts exactly there, and is a straight line within one
 }
 
 test "a route goes downhill through open cells to its own source" (seed: u32, numbers: Numbers) {
-  scene = Scene(seed, numbers)
+  scene = Scene(seed, numbers).using(each(Method.all), seed)
   arrivals = scene.march()
   for cell in arrivals.order() { check_route(scene, arrivals, cell) }
 }
 
 test "so does a route across a large scene" (seed: u32, numbers: Numbers) {
-  scene = Scene(seed, numbers, min_side: 40, max_side: 160)
+  scene = Scene(seed, numbers, min_side: 40, max_side: 160).using(each(Method.all), seed)
   arrivals = scene.march()
   order = arrivals.order().reversed()
   for at in 0..order.size by 499 { check_route(scene, arrivals, order[at]) }
@@ -43,6 +48,31 @@ test "on open ground, a route is nearly straight at any angle" {
       expect length(route) <= 1.01 * distance(route[0], route[route.size - 1])
       expect sharpest_turn(route) <= 20.0
     }
+  }
+}
+
+test "an accurate route runs from one real position to another" {
+  grid = Grid(101, 101)
+  arrivals = accurate_march(grid, grid.map(_ => 1.0), [source_at(10.4, 20.4)])
+  route = arrivals.route_at(Position(40.4, 60.4)) else panic("open ground is all reached")
+  expect route.first()?.position() == Position(40.4, 60.4)
+  expect route.last()?.position() == Position(10.4, 20.4)
+  expect length(route) <= 50.5
+}
+
+test "on open ground, an accurate route is straight, however short" (seed: u32) {
+  var rng = random.new(seed)
+  grid = Grid(30, 30, 1.0, each(1.0, 0.2, 0.01, 20.0))
+  (from, to) = (draw_position(edit rng, grid), draw_position(edit rng, grid))
+  arrivals = accurate_march(grid, grid.map(_ => 1.0), [PointSource { position: to }])
+  route = arrivals.route_at(from) else panic("open ground is all reached")
+  expect length(route) <= from.distance_to(to) + 1e-3 * max(grid.dx, grid.dy)
+
+  // Where the line goes exactly through a corner, a waypoint sidesteps into a cell beside it.
+  (columns, rows) = ((to.x - from.x) / grid.dx, (to.y - from.y) / grid.dy)
+  for point in route {
+    aside = columns * (point.y - from.y) / grid.dy - rows * (point.x - from.x) / grid.dx
+    expect aside.abs() <= 1e-3 * columns.hypot(rows)
   }
 }
 
@@ -96,8 +126,9 @@ fn check_waypoints(scene: Scene, arrivals: Arrivals, route: [Waypoint]) {
   }
 
   label = arrivals.label(cell) else panic("a settled cell has a label")
-  expect route[last].position() == scene.grid.center(route[last].cell)
-  expect scene.sources.has(Source { cell: route[last].cell, label, start: times[last] })
+  claimant =
+    scene.points().first_where(source => scene.due(source, route[last].cell) == times[last])
+  expect claimant?.position == route[last].position() and claimant?.label == label
 }
 
 // Returns the largest change of heading at any waypoint, in degrees.

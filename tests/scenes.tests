@@ -4,7 +4,15 @@ import fronts { Arrivals, Cell, Grid, PointSource, Position, Source, Waypoint }
 import math { tau }
 import random { Rng }
 
-pub data Scene { grid: Grid, speeds: List<F64>, sources: List<Source> }
+// A scene for the accurate march also has a position for each source.
+pub data Scene {
+  grid: Grid,
+  speeds: List<F64>,
+  sources: List<Source>,
+  positions: List<Position>? = none,
+}
+
+pub type Method = plain | accurate
 
 // Round numbers make many ties. Extreme ones make steps that overflow, underflow or are lost in
 // rounding.
@@ -76,8 +84,52 @@ pub fn Scene.crowded(seed: u32, ground: Ground, side: Size) -> Scene {
   Scene { grid, speeds, sources }
 }
 
+// For the accurate march, moves each source to somewhere in its cell.
+pub fn Scene.using(self, method: Method, seed: u32) -> Scene {
+  if method == :plain { return self }
+
+  var rng = random.new(seed)
+  Scene { ..self, positions: @sources.map(source => draw_in(edit rng, @grid, source.cell)) }
+}
+
+pub fn draw_position(edit rng: Rng, grid: Grid) -> Position {
+  cell = grid.cell(rng.below(grid.cell_count))
+  draw_in(edit rng, grid, cell)
+}
+
+fn draw_in(edit rng: Rng, grid: Grid, cell: Cell) -> Position {
+  (x, y) = (draw_offset(edit rng), draw_offset(edit rng))
+  position = Position((F64(cell.column) + x) * grid.dx, (F64(cell.row) + y) * grid.dy)
+
+  // With the very smallest spacing, only the center is sure to be in the cell.
+  if grid.cell_at(position) == cell { position } else { grid.center(cell) }
+}
+
+// Half of these are on a center or a border, where neighbors tie.
+fn draw_offset(edit rng: Rng) -> F64 {
+  if rng.chance(0.5) { rng.float() - 0.5 } else { -0.5 * F64(rng.below(2)) }
+}
+
+pub fn Scene.points(self) -> List<PointSource> {
+  List.filled_by(@sources.size, at => {
+    Source { cell, label, start } = @sources[at]
+    position = if @positions is some(positions) { positions[at] } else { @grid.center(cell) }
+    PointSource { position, label, start }
+  })
+}
+
+// Returns when a source is due at a cell's center, or none if it's in another cell.
+pub fn Scene.due(self, source: PointSource, cell: Cell) -> F64? {
+  if @grid.cell_at(source.position) != cell { return none }
+  source.start + source.position.distance_to(@grid.center(cell)) / @speeds[try @grid.index(cell)]
+}
+
 // The default limit takes in every time that doesn't overflow.
 pub fn Scene.march(self, limit: F64 = F64.max_value()) -> Arrivals {
+  if @positions is not none {
+    return fronts.accurate_march(@grid, @speeds, @points(), limit)
+  }
+
   fronts.march(@grid, @speeds, @sources, limit)
 }
 
