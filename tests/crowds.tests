@@ -1,12 +1,12 @@
 // Labels and routes among many sources. The grids are large enough for a drift to show.
 
 import fronts { Arrivals, Cell }
-import ./scenes { Ground, Scene, length }
+import ./scenes { Ground, Method, Scene, length }
 
 test "a cell's source, marching alone, is nearly the first there" (seed: u32, ground: Ground) {
-  scene = Scene.crowded(seed, ground, side: 200)
-  alone = scene.sources.map(source => {
-    Scene { ..scene, sources: [source] }.march().times().map(time => time else F64.infinity())
+  scene = Scene.crowded(seed, ground, side: 200).using(each(Method.all), seed)
+  alone = List.filled_by(scene.sources.size, at => {
+    scene.only(at).march().times().map(time => time else F64.infinity())
   })
 
   var worst_lateness = 0.0
@@ -20,7 +20,7 @@ test "a cell's source, marching alone, is nearly the first there" (seed: u32, gr
 }
 
 test "labels hardly lengthen a route" (seed: u32) {
-  scene = Scene.crowded(seed, :even, side: 300)
+  scene = Scene.crowded(seed, :even, side: 300).using(each(Method.all), seed)
   (labeled, unlabeled) = (scene.march(), scene.unlabeled().march())
   for index in 0..scene.grid.cell_count by 1009 {
     cell = scene.grid.cell(index)
@@ -31,6 +31,6 @@ test "labels hardly lengthen a route" (seed: u32) {
 // Returns when someone who left with the route's source, at a speed of 1, would get to the cell.
 fn time_by_route(arrivals: Arrivals, cell: Cell) -> F64 {
   route = arrivals.route(cell) else panic("open ground is all reached")
-  start = arrivals.time(route[route.size - 1].cell) else panic("a route's cells are reached")
+  start = arrivals.time_at(route[route.size - 1].position()) else panic("a source is reached")
   start + length(route)
 }

@@ -1,6 +1,6 @@
 import fronts { Cell, Grid, Source, march }
 import random
-import ./scenes { Numbers, Scene }
+import ./scenes { Method, Numbers, Scene }
 
 test "a head start moves the border, and an unreached cell has no label" {
   sources = [
@@ -27,7 +27,7 @@ test "of the sources in one cell, the earliest wins, and then the first" {
 }
 
 test "labels don't change times" (seed: u32, numbers: Numbers) {
-  scene = Scene(seed, numbers)
+  scene = Scene(seed, numbers).using(each(Method.all), seed)
   expect scene.march().times() == scene.unlabeled().march().times()
 }
 

@@ -1,10 +1,11 @@
 // Answers at a position.
 
 import fronts { Cell, Grid, Position, Source, march }
-import ./scenes { Numbers, Scene, is_near, positions_in }
+import ./scenes { Method, Numbers, Scene, is_near, positions_in }
 
 test "a position's time allows for where in its cell it lies" {
-  scene = Scene { grid: Grid(5, 1), speeds: [1.0; 5], sources: [Source { cell: Cell(0, 0) }] }
+  var scene = Scene { grid: Grid(5, 1), speeds: [1.0; 5], sources: [Source { cell: Cell(0, 0) }] }
+  if each(Method.all) == :accurate { scene.positions = [Position(0.0, 0.0)] }
   arrivals = scene.march(F64.infinity())
   inside = Position(2.4, 0.0)
   expect is_near(arrivals.time_at(inside), 2.4, 1e-12)
@@ -47,12 +48,16 @@ test "a position waits for a source that starts as another's front goes by" {
 }
 
 test "a position is reached with its cell, and after its source" (seed: u32, numbers: Numbers) {
-  scene = Scene(seed, numbers)
-  arrivals = scene.march()
+  scene = Scene(seed, numbers).using(each(Method.all), seed)
+  (arrivals, points) = (scene.march(), scene.points())
   for index, speed in scene.speeds {
     cell = scene.grid.cell(index)
     center = scene.grid.center(cell)
     expect arrivals.time_at(center)?.bits() == arrivals.time(cell)?.bits()
+    claimant = points.first_where(source => {
+      scene.due(source, cell) is some(due) and arrivals.time(cell) == due
+    })
+
     for position in positions_in(scene.grid, cell) {
       label = arrivals.label_at(position)
       expect label == arrivals.label(cell)
@@ -60,14 +65,19 @@ test "a position is reached with its cell, and after its source" (seed: u32, num
       time = arrivals.time_at(position) else continue
       at_center = arrivals.time(cell) else panic("a labeled cell has a time")
       walk = center.distance_to(position) / speed
-      expect at_center - walk <= time <= at_center + walk
+      if claimant is some(source) {
+        expect time == source.start + source.position.distance_to(position) / speed
+      } else {
+        expect at_center - walk <= time <= at_center + walk
+      }
+
       expect scene.sources.any(source => source.label == label and source.start <= time)
     }
   }
 }
 
 test "neither a limit nor labels change a position's time" (seed: u32, numbers: Numbers, pick: u8) {
-  scene = Scene(seed, numbers)
+  scene = Scene(seed, numbers).using(each(Method.all), seed)
   (full, unlabeled) = (scene.march(), scene.unlabeled().march())
   order = full.order()
   if order.is_empty() { return }

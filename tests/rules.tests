@@ -1,10 +1,10 @@
-// The rules of a march, on random scenes.
+// The rules of both marches, on random scenes.
 
 import fronts { Cell }
-import ./scenes { Numbers, Scene, neighbors }
+import ./scenes { Method, Numbers, Scene, neighbors }
 
 test "cells are settled once each, in nondecreasing time" (seed: u32, numbers: Numbers) {
-  arrivals = Scene(seed, numbers).march()
+  arrivals = Scene(seed, numbers).using(each(Method.all), seed).march()
   order = arrivals.order()
   expect Set.of(order).size == order.size
   expect order.size == arrivals.times().count(time => time is not none)
@@ -13,7 +13,7 @@ test "cells are settled once each, in nondecreasing time" (seed: u32, numbers: N
 }
 
 test "the front reaches just the open cells that are joined to a source" (seed: u32) {
-  scene = Scene(seed, each(:round, :smooth))
+  scene = Scene(seed, each(:round, :smooth)).using(each(Method.all), seed)
   arrivals = scene.march(F64.infinity())
   joined = flood(scene)
   expect scene.grid.map(cell => arrivals.time(cell) is not none)
@@ -21,7 +21,7 @@ test "the front reaches just the open cells that are joined to a source" (seed: 
 }
 
 test "a limit changes nothing that's settled" (seed: u32, numbers: Numbers, pick: u8) {
-  scene = Scene(seed, numbers)
+  scene = Scene(seed, numbers).using(each(Method.all), seed)
   full = scene.march()
   order = full.order()
   if order.is_empty() { return }
@@ -35,6 +35,39 @@ test "a limit changes nothing that's settled" (seed: u32, numbers: Numbers, pick
     expect partial.time(cell)?.bits() == full.time(cell)?.bits()
     expect partial.label(cell) == full.label(cell)
     expect partial.route(cell) == full.route(cell)
+  }
+}
+
+test "no step takes longer than at the slower cell's speed" (seed: u32, numbers: Numbers) {
+  scene = Scene(seed, numbers).using(:accurate, seed)
+  (grid, arrivals) = (scene.grid, scene.march())
+  for index, departure in arrivals.times() {
+    from = grid.cell(index)
+    for to in neighbors(from) {
+      speed = min(scene.speeds[index], scene.speeds[grid.index(to) else continue])
+      latest =
+        (departure else continue) + (if to.row == from.row { grid.dx } else { grid.dy }) / speed
+      if latest.is_finite() { expect arrivals.time(to) is some(time) and time <= latest }
+    }
+  }
+}
+
+test "no cell is late for its source, or earlier than its label's" (seed: u32, numbers: Numbers) {
+  scene = Scene(seed, numbers).using(:accurate, seed)
+  (arrivals, points) = (scene.march(), scene.points())
+  dues = List.filled_by(points.size, at => {
+    (points[at].label, scene.due(points[at], scene.sources[at].cell) else panic("it's in its cell"))
+  })
+
+  for at, (_, due) in dues {
+    if due.is_finite() {
+      expect arrivals.time(scene.sources[at].cell) is some(time) and time <= due
+    }
+  }
+
+  for cell in arrivals.order() {
+    time = arrivals.time(cell) else panic("a settled cell has a time")
+    expect dues.any(((label, due)) => arrivals.label(cell) == label and due <= time)
   }
 }
 

@@ -137,6 +137,11 @@ pub fn Scene.unlabeled(self) -> Scene {
   Scene { ..self, sources: @sources.map(source => Source { ..source, label: 0 }) }
 }
 
+// Leaves out all the sources but one.
+pub fn Scene.only(self, at: Size) -> Scene {
+  Scene { ..self, sources: [@sources[at]], positions: @positions.map(all => copy all[at..at + 1]) }
+}
+
 pub fn Scene.is_open(self, cell: Cell) -> Bool {
   @grid.index(cell) is some(index) and @speeds[index] > 0.0
 }
