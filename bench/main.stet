@@ -1,6 +1,6 @@
 // Times the package on a square grid. The argument is the number of cells on a side.
 
-import fronts { Cell, Grid, Source }
+import fronts { Cell, Grid, PointSource, Source }
 import random
 
 fn main() -> u8 {
@@ -31,6 +31,17 @@ fn time_march(name: Str, grid: Grid, speeds: [F64]) {
   arrivals = fronts.march(grid, speeds, sources)
   elapsed = Clock.monotonic() - start
   Console.print("{name}: {arrivals.order().size} cells in {elapsed}")
+
+  points =
+    sources.map(source => PointSource { position: grid.center(source.cell), label: source.label })
+  time_accurate_march(name, grid, speeds, points)
+}
+
+fn time_accurate_march(name: Str, grid: Grid, speeds: [F64], sources: [PointSource]) {
+  start = Clock.monotonic()
+  arrivals = fronts.accurate_march(grid, speeds, sources)
+  elapsed = Clock.monotonic() - start
+  Console.print("{name}, accurately: {arrivals.order().size} cells in {elapsed}")
 }
 
 fn time_distances(name: Str, grid: Grid, levels: [F64]) {

@@ -1,6 +1,6 @@
 // Runs each call on a million cells, where a slip in cost or in rounding would show.
 
-import fronts { Cell, Grid, Source }
+import fronts { Cell, Grid, PointSource, Position, Source }
 import random
 
 const side = 1001
@@ -9,6 +9,8 @@ fn main() {
   grid = Grid(side, side)
   cross_a_maze(grid)
   cross_rough_ground(grid)
+  cross_even_ground(grid)
+  cross_even_ground(Grid(side, side, dy: 0.05))
   measure_a_circle(grid)
 }
 
@@ -56,6 +58,33 @@ fn cross_rough_ground(grid: Grid) {
       }
     }
   }
+}
+
+// The accurate march keeps its promise however far it goes.
+fn cross_even_ground(grid: Grid) {
+  var rng = random.new(2)
+  sources = List.filled_by(4, label => {
+    PointSource { position: draw_position(edit rng, grid), label, start: 100.0 * rng.float() }
+  })
+
+  arrivals = fronts.accurate_march(grid, grid.map(_ => 1.0), sources)
+  for trip in 0..200_000 {
+    to = draw_position(edit rng, grid)
+    walks = sources.map(source => source.start + source.position.distance_to(to))
+    first = walks.find_min_by(walk => walk) else panic("there are sources")
+    if walks.count(walk => walk < walks[first] + 3.0) > 1 { continue }
+
+    time = arrivals.time_at(to) else panic("open ground wasn't all reached")
+    if not ((time - walks[first]).abs() <= 0.02) { panic("a time is too far from the truth") }
+    if arrivals.label_at(to) != first { panic("a position has the wrong label") }
+    if trip % 200 == 0 and arrivals.route_at(to)?.last()?.position() != sources[first].position {
+      panic("a route doesn't end exactly at its source")
+    }
+  }
+}
+
+fn draw_position(edit rng: random.Rng, grid: Grid) -> Position {
+  Position((F64(side) * rng.float() - 0.5) * grid.dx, (F64(side) * rng.float() - 0.5) * grid.dy)
 }
 
 fn measure_a_circle(grid: Grid) {
