@@ -207,6 +207,9 @@ fn Arrivals.route_from(self, cell: Cell, position: Position) -> List<Waypoint>? 
     route.size > 0 and route[0].cell == cell and identical(route[0].position(), position)
   }
 
+  // It ends where the front began.
+  claim if result is some(route) { @ends_at_origin(route) }
+
   // Each waypoint on the way is in the cell that it names.
   claim if result is some(route) { routing.are_placed(route, @front.grid) }
 
@@ -308,9 +311,13 @@ fn seeds_of(grid: Grid, speeds: [F64], sources: [Source]) -> List<Seed> fails Pr
 fn place(grid: Grid, speeds: [F64], sources: [PointSource]) -> (List<Seed>, List<Origin>)
     fails Problem {
   require speeds.size == grid.cell_count
+  proved require marching.are_speeds(speeds)
+  claim if succeeds { are_placed(result.0, result.1, grid, speeds, sources) }
 
   var seeds = List<Seed>(), origins = List<Origin>()
   for at, source in sources {
+    invariant are_placed(seeds, origins, grid, speeds, sources[..at])
+
     cell = grid.cell_at(source.position) else fail :source_off_grid(at)
     index = grid.index(cell) else fail :source_off_grid(at)
     if speeds[index] == 0.0 { fail :source_blocked(at) }
@@ -374,4 +381,30 @@ spec fn are_seeds_of(seeds: [Seed], grid: Grid, speeds: [F64], sources: [Source]
       and grid.index(sources[at].cell) == seed.index
       and sources[at].start == seed.time
   }
+}
+
+spec fn are_placed(
+  seeds: [Seed],
+  origins: [Origin],
+  grid: Grid,
+  speeds: [F64],
+  sources: [PointSource],
+) -> Bool {
+  seeds.size == sources.size and origins.size == sources.size and every at, source in sources {
+    (seed, origin) = (seeds[at], origins[at])
+    marching.is_seed(seed, speeds)
+      and identical((origin.position, origin.start), (source.position, source.start))
+      and grid.cell_at(source.position) == origin.cell
+      and grid.index(origin.cell) == seed.index
+      and identical(seed.time, origin.time_at(grid.center(origin.cell), speeds[seed.index]))
+      and source.start.is_finite()
+      and source.start <= seed.time
+  }
+}
+
+spec fn Arrivals.ends_at_origin(self, route: [Waypoint]) -> Bool {
+  route.last() is some(end)
+    and @settled_index(end.cell) is some(index)
+    and @front.upwind(index).is_start()
+    and end.is_at(@front.origin(index).position)
 }

@@ -140,6 +140,8 @@ pub proof fn route_is_open_to_its_source(
       and grid.index(route[route.size - 1].cell) is some(end) {
     labels = labels_of(sources)
     labeling.start_has_its_label(arrivals.front, seeds, labels, arrivals.owners, end)
+    routing.center_is_in_cell(route[0], grid)
+    routing.center_is_in_cell(route[route.size - 1], grid)
   }
 }
 

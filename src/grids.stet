@@ -21,7 +21,21 @@ pub data Position { x: F64, y: F64 }
 
 pub fn Position.new(x: F64, y: F64) -> Position { Position { x, y } }
 
-pub fn Position.distance_to(self, other: Position) -> F64 { (other.x - @x).hypot(other.y - @y) }
+// This is 2^600. Scaling by it is exact, and keeps a square from overflowing or underflowing.
+const rescaling = 4.149515568880993e180
+
+// This does the job of `hypot`, which proofs can't follow.
+pub fn Position.distance_to(self, other: Position) -> F64 {
+  claim if @is_finite() and not other.x.is_nan() and not other.y.is_nan() { result >= 0.0 }
+
+  (x, y) = (other.x - @x, other.y - @y)
+  longer = max(x.abs(), y.abs())
+  scale = if longer > 1e150 { 1.0 / rescaling } else if longer < 1e-140 { rescaling } else { 1.0 }
+  (a, b) = (x * scale, y * scale)
+  (a * a + b * b).sqrt() / scale
+}
+
+pub spec fn Position.is_finite(self) -> Bool { @x.is_finite() and @y.is_finite() }
 
 // A rectangle of cells, each `dx` wide and `dy` high. A list with a value for each cell holds them
 // row by row.
@@ -79,18 +93,24 @@ pub fn Grid.cell(self, index: Size) -> Cell {
 }
 
 pub fn Grid.center(self, cell: Cell) -> Position {
+  claim not result.x.is_nan() and not result.y.is_nan()
+
   Position(F64(cell.column) * @dx, F64(cell.row) * @dy)
 }
 
 // Returns the cell with the nearest center, and on a border the one with the higher column or row.
 // Returns none if the position is off the grid or isn't finite.
 pub fn Grid.cell_at(self, position: Position) -> Cell? {
+  claim if result is some(cell) { position.is_finite() and @index(cell) is not none }
+
   column = try nearest_center(position.x, @dx, @columns)
   row = try nearest_center(position.y, @dy, @rows)
   Cell(column, row)
 }
 
 fn nearest_center(coordinate: F64, spacing: F64, count: Size) -> Int? {
+  claim if result is some(line) { coordinate.is_finite() and 0 <= line < count }
+
   if not coordinate.is_finite() { return none }
 
   // Rounding the quotient could put a border on its lower side. A spacing can also be so small that

@@ -54,3 +54,9 @@ test "a position that's far away or isn't finite has no cell" {
   expect grid.cell_at(each(Position(odd, 0.0), Position(0.0, odd))) is none
   expect Grid(0, 0).cell_at(Position(0.0, 0.0)) is none
 }
+
+test "a distance is right even where its square would overflow or underflow" {
+  unit = each(5e-324, 1e-200, 1e-141, 1.0, 1e149, 1e300)
+  distance = Position(unit, 0.0).distance_to(Position(-4.0 * unit, 12.0 * unit))
+  expect (distance / unit).is_near(13.0, 1e-14)
+}

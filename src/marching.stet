@@ -36,7 +36,11 @@ pub type Front {
   slots: List<Slot>,
   rays: List<Ray>,
   queue: Heap<Entry>,
-} where slots.size == grid.cell_count and order.size <= grid.cell_count
+}
+  where slots.size == grid.cell_count
+    and order.size <= grid.cell_count
+    and rays.size == if origins.is_empty() { 0 } else { grid.cell_count }
+  claim every ray in @rays { ray.origin < @origins.size }
 
 // Settles every cell that the front reaches at or before `limit`.
 pub fn spread(grid: Grid, speeds: [F64], seeds: [Seed], origins: [Origin], limit: F64) -> Front
@@ -44,11 +48,15 @@ pub fn spread(grid: Grid, speeds: [F64], seeds: [Seed], origins: [Origin], limit
   require speeds.size == grid.cell_count
   proved require are_speeds(speeds) and not limit.is_nan()
   proved require every seed in seeds { is_seed(seed, speeds) }
-  claim if succeeds { identical(result.grid, grid) }
+  proved require origins.is_empty() or origins.size == seeds.size
+  claim if succeeds {
+    identical(result.grid, grid) and identical(result.origins, origins)
+  }
+
   claim if succeeds { result.settles_in_order() and result.avoids_walls(speeds) }
   claim if succeeds { result.grows_from(seeds) and result.leads_back() }
   claim if succeeds { result.keeps_up_with(seeds) and result.starts_at(seeds) }
-  claim if succeeds { result.waits_for_a_seed(seeds) }
+  claim if succeeds { result.waits_for_a_seed(seeds) and result.credits(seeds) }
   claim if succeeds { result.has_spread(speeds) }
   claim if succeeds and limit == F64.infinity() { result.is_finished() }
 
@@ -70,6 +78,7 @@ pub fn spread(grid: Grid, speeds: [F64], seeds: [Seed], origins: [Origin], limit
     invariant identical(front.grid, grid) and front.has_reached(limit)
     invariant front.is_sound(speeds) and front.has_entries()
     invariant front.floods(seeds, speeds)
+    invariant identical(front.origins, origins) and front.credits(seeds)
     invariant front.leads_back() and front.keeps_up_with(seeds) and front.starts_at(seeds)
     invariant identical(run(front, speeds, stencils, limit), run(start, speeds, stencils, limit))
     decreases (front.grid.cell_count - front.order.size, front.queue.size)
@@ -92,25 +101,28 @@ pub fn spread(grid: Grid, speeds: [F64], seeds: [Seed], origins: [Origin], limit
 fn seeded(grid: Grid, speeds: [F64], seeds: [Seed], origins: [Origin]) -> Front {
   proved require speeds.size == grid.cell_count and are_speeds(speeds)
   proved require every seed in seeds { is_seed(seed, speeds) }
+  proved require origins.is_empty() or origins.size == seeds.size
   claim identical(result.grid, grid) and result.order.is_empty()
+  claim identical(result.origins, origins) and result.credits(seeds)
   claim result.is_sound(speeds) and result.has_entries()
   claim result.grows_from(seeds) and result.leads_back()
   claim result.keeps_up_with(seeds) and result.starts_at(seeds)
 
+  ray_count = if origins.is_empty() { 0 } else { speeds.size }
   var front = Front {
     grid,
     order: [],
     origins,
     slots: List.filled(speeds.size, Slot {}),
-    rays: List.filled(if origins.is_empty() { 0 } else { speeds.size }, Ray {
-      origin: 0,
-      top_speed: 0.0,
-    }),
+    rays: List.filled(ray_count, Ray { origin: 0, top_speed: 0.0 }),
     queue: Heap(),
   }
 
   for origin, seed in seeds {
     invariant identical(front.grid, grid) and front.order.is_empty()
+    invariant identical(front.origins, origins) and front.credits(seeds[..origin])
+    invariant every at in 0..origin { front.is_due_by(seeds[at].index, seeds[at].time) }
+    invariant every slot in front.slots { slot.upwind.is_start() }
 
     ray = Ray { origin, top_speed: speeds[seed.index] }
     front.offer_estimate(seed.index, Estimate { time: seed.time, upwind: Upwind {}, ray })
@@ -148,6 +160,7 @@ pub fn Front.is_accurate(self) -> Bool { not @origins.is_empty() }
 
 pub fn Front.ray(self, index: Size) -> Ray {
   proved require @is_accurate() and index < @grid.cell_count
+  claim result.origin < @origins.size
 
   @rays[index]
 }
@@ -286,10 +299,16 @@ inline fn Front.enter(
     index + back * if across.is_row { @grid.columns } else { 1 },
     now,
   )
+  spec from = index + back * if across.is_row { (old @grid).columns } else { 1 }
+
   claim @improves_on(old self)
   claim if (old self).leads_back() { @leads_back() }
   claim @keeps_settled(old self) and @is_sound(speeds) and @has_entries()
-  claim if speeds[index] > 0.0 { @is_due_by(index, now + stencil.along / speeds[index]) }
+  claim if speeds[index] > 0.0
+      and identical(stencil.along, if across.is_row { @grid.dy } else { @grid.dx }) {
+    @is_due_by(index, now + stencil.along / @least_speed(speeds[from], speeds[index]))
+  }
+
   claim every other in 0..@slots.size {
     @is_touched(other) == ((old self).is_touched(other) or (other == index and speeds[other] > 0.0))
   }
@@ -318,6 +337,25 @@ fn Front.estimate(
   is_side_in_row: Bool,
   speeds: [F64],
 ) -> Estimate {
+  spec from = index + back * if is_side_in_row { @grid.columns } else { 1 }
+  spec beside = index + side * if is_side_in_row { 1 } else { @grid.columns }
+  spec spacing = if is_side_in_row { @grid.dy } else { @grid.dx }
+
+  proved require @is_accurate() and are_speeds(speeds) and @avoids_walls(speeds)
+  proved require index < speeds.size and speeds[index] > 0.0
+  proved require @has_settled(from) and @slots[from].time.is_finite()
+  proved require side == 0 or @has_settled(beside)
+  claim @slots[from].time
+    <= result.time
+    <= @slots[from].time + spacing / min(speeds[index], speeds[from])
+  claim if is_side_in_row {
+    result.upwind.y == back and (result.upwind.x == side or result.upwind.x == 0)
+  } else {
+    result.upwind.x == back and (result.upwind.y == side or result.upwind.y == 0)
+  }
+
+  claim back == 0 or @has_upwind_origin(index, result.upwind, result.ray.origin)
+
   target = Target { grid: @grid, cell: @grid.cell(index), speed: speeds[index] }
   latest = @neighbor(index, not is_side_in_row, back, speeds)
   other = if side == 0 { none } else { some(@neighbor(index, is_side_in_row, side, speeds)) }
@@ -325,6 +363,9 @@ fn Front.estimate(
 }
 
 fn Front.neighbor(self, index: Size, is_in_row: Bool, step: Step, speeds: [F64]) -> Neighbor {
+  proved require @is_accurate() and speeds.size == @slots.size
+  proved require @has_settled(index + step * if is_in_row { 1 } else { @grid.columns })
+
   at = index + step * if is_in_row { 1 } else { @grid.columns }
   Neighbor { is_in_row, step, time: @slots[at].time, speed: speeds[at], ray: @rays[at] }
 }
@@ -351,7 +392,10 @@ fn Front.earlier_side(self, index: Size, line: Line) -> Step {
 }
 
 // Offers a time, and in an accurate march keeps the ray of the one that's taken.
-fn Front.offer_estimate(edit self, index: Size, estimate: Estimate) {
+inline fn Front.offer_estimate(edit self, index: Size, estimate: Estimate) {
+  proved require @can_offer(index, estimate.time)
+  proved require not @is_accurate() or estimate.ray.origin < @origins.size
+
   if @is_accurate() and @slots[index].would_take(estimate.time) { @rays[index] = estimate.ray }
   @offer(index, estimate.time, estimate.upwind)
 }
@@ -360,9 +404,9 @@ fn Slot.would_take(self, time: F64) -> Bool { @stage is :untouched or time < @ti
 
 // Queues a cell that isn't settled, unless it's already due as early.
 fn Front.offer(edit self, index: Size, time: F64, upwind: Upwind) {
-  proved require @is_ordered() and @has_entries() and @has_reached(time) and time >= F64.min_value()
-  proved require index < @slots.size and not @is_settled(index)
+  proved require @can_offer(index, time)
   claim @keeps_settled(old self) and @is_ordered() and @has_entries()
+  claim identical(@rays, old @rays)
   spec was = (old @slots)[index]
 
   claim @slots[index].stage is :queued

@@ -68,6 +68,7 @@ pub proof fn longer_spread_extends(
 ) {
   require speeds.size == grid.cell_count and are_speeds(speeds) and short <= long
   require every seed in seeds { is_seed(seed, speeds) }
+  require origins.is_empty() or origins.size == seeds.size
   claim if spread(grid, speeds, seeds, origins, short) returns a
       and spread(grid, speeds, seeds, origins, long) returns b {
     b.extends(a) and b.adds_nothing_by(short, a)

@@ -72,11 +72,21 @@ spec fn Front.has_entries_except(self, popped: Int) -> Bool {
 
 spec fn Front.keeps_settled(self, before: Front) -> Bool {
   identical(@grid, before.grid)
+    and @keeps_rays(before)
     and @order == before.order
     and @slots.size == before.slots.size
     and every index, slot in @slots {
       identical(slot, before.slots[index])
         or (slot.stage is :queued and not before.is_settled(index))
+    }
+}
+
+// A cell's ray is final once it's settled.
+spec fn Front.keeps_rays(self, before: Front) -> Bool {
+  identical(@origins, before.origins)
+    and @rays.size == before.rays.size
+    and every index, ray in before.rays {
+      if before.has_settled(index) { identical(@rays[index], ray) }
     }
 }
 
@@ -97,11 +107,16 @@ pub spec fn Front.has_spread(self, speeds: [F64]) -> Bool {
 
 // No open neighbor is due later than a straight step from this cell would make it.
 spec fn Front.has_spread_from(self, index: Int, time: F64, speeds: [F64]) -> Bool {
-  every other, speed in speeds {
+  0 <= index < speeds.size and every other, speed in speeds {
     if @grid.are_neighbors(index, other) and speed > 0.0 {
-      @is_due_by(other, time + @grid.spacing(index, other) / speed)
+      @is_due_by(other, time + @grid.spacing(index, other) / @least_speed(speeds[index], speed))
     }
   }
+}
+
+// A step is never timed by a lower speed than this.
+spec fn Front.least_speed(self, left: F64, entered: F64) -> F64 {
+  if @is_accurate() { min(entered, left) } else { entered }
 }
 
 pub spec fn Front.is_finished(self) -> Bool {
@@ -143,9 +158,22 @@ pub spec fn Front.points_downhill(self, index: Int, upwind: Upwind) -> Bool {
     and (upwind.y == 0 or @is_downhill(index, index + upwind.y * @grid.columns))
 }
 
-// Following upwind neighbors can only lead back to where the front started.
+// Following upwind neighbors can only lead back to where the front started, and a ray's origin is
+// passed on from there.
 pub spec fn Front.leads_back(self) -> Bool {
-  every index, slot in @slots { @points_downhill(index, slot.upwind) }
+  (every index, slot in @slots { @points_downhill(index, slot.upwind) })
+    and every index, ray in @rays {
+      @slots[index].upwind.is_start() or @has_upwind_origin(index, @slots[index].upwind, ray.origin)
+    }
+}
+
+spec fn Front.has_upwind_origin(self, index: Int, upwind: Upwind, origin: Int) -> Bool {
+  (upwind.x != 0 and @has_origin(index + upwind.x, origin))
+    or (upwind.y != 0 and @has_origin(index + upwind.y * @grid.columns, origin))
+}
+
+spec fn Front.has_origin(self, index: Int, origin: Int) -> Bool {
+  0 <= index < @rays.size and @rays[index].origin == origin
 }
 
 // This is all that labels and routes need of a front.
@@ -172,6 +200,19 @@ pub spec fn Front.starts_at(self, seeds: [Seed]) -> Bool {
   }
 }
 
+// Where an accurate front starts, its origin is the first of the seeds that set the cell's time.
+pub spec fn Front.credits(self, seeds: [Seed]) -> Bool {
+  every index, ray in @rays {
+    slot = @slots[index]
+    if slot.stage is not :untouched and slot.upwind.is_start() {
+      ray.origin < seeds.size
+        and seeds[ray.origin].index == index
+        and seeds[ray.origin].time == slot.time
+        and every at in 0..ray.origin { seeds[at].index != index or seeds[at].time != slot.time }
+    }
+  }
+}
+
 pub spec fn Front.starts_from(self, seed: Seed, index: Int) -> Bool {
   seed.index == index and @has_settled(index) and @slots[index].time == seed.time
 }
@@ -187,7 +228,10 @@ pub spec fn Front.waits_for_a_seed(self, seeds: [Seed]) -> Bool {
 // Since `before`, a cell's time has only changed to an earlier one that came from a neighbor.
 spec fn Front.improves_on(self, before: Front) -> Bool {
   @slots.size == before.slots.size
-    and every index, slot in @slots { slot.improves_on(before.slots[index]) }
+    and (every index, slot in @slots { slot.improves_on(before.slots[index]) })
+    and every index, ray in @rays {
+      if @slots[index].upwind.is_start() { before.has_origin(index, ray.origin) }
+    }
 }
 
 spec fn Slot.improves_on(self, before: Slot) -> Bool {
@@ -197,9 +241,11 @@ spec fn Slot.improves_on(self, before: Slot) -> Bool {
     and @upwind.is_start() == (before.upwind.is_start() and @time == before.time)
 }
 
-// Every cell that `before` had settled has the same place in the order, time and upwind neighbors.
+// Every cell that `before` had settled has the same place in the order, time, upwind neighbors
+// and ray.
 pub spec fn Front.extends(self, before: Front) -> Bool {
   identical(@grid, before.grid)
+    and @keeps_rays(before)
     and before.order.size <= @order.size
     and (every at, index in before.order { @order[at] == index })
     and every index, slot in before.slots {
@@ -224,6 +270,15 @@ spec fn Front.has_passed(self, limit: F64) -> Bool {
 }
 
 spec fn Front.unsettled_count(self) -> Int { @grid.cell_count - @order.size }
+
+spec fn Front.can_offer(self, index: Size, time: F64) -> Bool {
+  @is_ordered()
+    and @has_entries()
+    and @has_reached(time)
+    and time >= F64.min_value()
+    and index < @slots.size
+    and not @is_settled(index)
+}
 
 spec fn Front.can_advance(self, speeds: [F64]) -> Bool {
   are_speeds(speeds) and @is_sound(speeds) and @has_entries() and @queue.size > 0

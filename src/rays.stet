@@ -9,13 +9,17 @@
 import ./grids { Cell, Grid, Position }
 import ./labeling { Border, Stake }
 import ./marching { Step, Upwind }
-import ./stencils { Stencil }
+import ./stencils { Stencil, is_positive }
 
 // Where and when a source's front begins.
 pub data Origin { cell: Cell, position: Position, start: F64 }
 
 // Returns when a straight walk from the origin would get to a position.
 pub fn Origin.time_at(self, position: Position, speed: F64) -> F64 {
+  claim if @start.is_finite() and @position.distance_to(position) >= 0.0 and is_positive(speed) {
+    result >= @start
+  }
+
   @start + @position.distance_to(position) / speed
 }
 
@@ -50,15 +54,30 @@ pub fn Ray.distance_past(
 }
 
 // The cell whose time is wanted.
-pub data Target { grid: Grid, cell: Cell, speed: F64 }
+pub data Target { grid: Grid, cell: Cell, speed: F64 } where grid.index(cell) is not none
 
 // A settled cell that's a `step` away from the target, in its row or else in its column.
 pub data Neighbor { is_in_row: Bool, step: Step, time: F64, speed: F64, ray: Ray }
 
 pub data Estimate { time: F64, upwind: Upwind, ray: Ray }
 
+// The estimate's upwind neighbors are just these, and it has the origin of one of them.
+pub spec fn Estimate.comes_from(self, first: Neighbor, second: Neighbor?) -> Bool {
+  (along, across) = if first.is_in_row { (@upwind.x, @upwind.y) } else { (@upwind.y, @upwind.x) }
+  along == first.step
+    and across == (second?.step else 0)
+    and (@ray.origin == first.ray.origin or second?.ray.origin == @ray.origin)
+}
+
 // Estimates a cell's time from the neighbor that has just been settled, and any on the other axis.
 pub fn estimate(target: Target, latest: Neighbor, other: Neighbor?, origins: [Origin]) -> Estimate {
+  proved require latest.ray.origin < origins.size and (other?.ray.origin else 0) < origins.size
+  proved require latest.time.is_finite() and is_positive(latest.speed) and is_positive(target.speed)
+  claim result.comes_from(latest, other) or result.comes_from(latest, none)
+  claim latest.time
+    <= result.time
+    <= latest.time + target.spacing(latest) / min(target.speed, latest.speed)
+
   from_both = match other {
     some(side) if latest.is_in_row => target.from_two(latest, side, origins)
     some(side) => target.from_two(side, latest, origins)
@@ -145,6 +164,12 @@ fn Target.leads_toward(self, neighbor: Neighbor, cell: Cell) -> Bool {
 
 // Returns none if the neighbors' times are too far apart for one front to have passed both.
 fn Target.from_two(self, in_row: Neighbor, in_column: Neighbor, origins: [Origin]) -> Estimate? {
+  proved require in_row.ray.origin < origins.size and in_column.ray.origin < origins.size
+  claim if result is some(Estimate { upwind, ray, .. }) {
+    (upwind.x, upwind.y) == (in_row.step, in_column.step)
+      and (ray.origin == in_row.ray.origin or ray.origin == in_column.ray.origin)
+  }
+
   by_row = @solve(in_row, in_column, in_row.ray, origins[in_row.ray.origin])
   if in_row.ray.origin == in_column.ray.origin { return by_row }
 
@@ -172,6 +197,10 @@ fn Target.solve(
   ray: Ray,
   origin: Origin,
 ) -> Estimate? {
+  claim if result is some(found) {
+    (found.upwind.x, found.upwind.y, found.ray.origin) == (in_row.step, in_column.step, ray.origin)
+  }
+
   sight = @sight(origin)
   var x = @leg(in_row), y = @leg(in_column)
   x.departure -= @bulge(in_row, origin, sight)

@@ -186,6 +186,7 @@ fn Visit.waypoint(self, grid: Grid) -> Waypoint {
 fn coordinate(position: Size, offset: F64, spacing: F64) -> F64 {
   proved require -0.5 <= offset <= 0.5 and spacing > 0.0 and spacing.is_finite()
   claim (F64(position) - 0.5) * spacing <= result <= (F64(position) + 0.5) * spacing
+  claim if offset == 0.0 { result == F64(position) * spacing }
 
   prove F64(position) - 0.5 == F64(position) + -0.5
   (F64(position) + offset) * spacing

@@ -45,6 +45,17 @@ pub spec fn Waypoint.is_in_cell(self, grid: Grid) -> Bool {
     and (row - 0.5) * grid.dy <= @y <= (row + 0.5) * grid.dy
 }
 
+pub proof fn center_is_in_cell(point: Waypoint, grid: Grid) {
+  claim if grid.index(point.cell) is not none and point.is_at(grid.center(point.cell)) {
+    point.is_in_cell(grid)
+  }
+
+  if grid.index(point.cell) is not none {
+    prove coordinate(point.cell.column, 0.0, grid.dx) == grid.center(point.cell).x
+    prove coordinate(point.cell.row, 0.0, grid.dy) == grid.center(point.cell).y
+  }
+}
+
 spec fn Visit.is_on(self, front: Front) -> Bool {
   front.has_settled(@index) and front.grid.index(@cell) == @index
 }
