@@ -6,7 +6,7 @@ pub module
 must not panic
 must terminate
 
-part proved
+part proved, proved_accurate
 
 import ./src/grids
 import ./src/labeling { Label }
@@ -52,10 +52,6 @@ pub fn march(grid: Grid, speeds: [F64], sources: [Source], limit: F64 = F64.infi
   claim if fails Problem(problem) { is_march_fault(problem, grid, speeds, sources, limit) }
 
   // Cells are settled once each, in nondecreasing time.
-  claim if succeeds and result.order() returns order {
-    every cell: Cell { order.has(cell) == (result.time(cell) is not none) }
-  }
-
   claim if succeeds {
     every at, later in result.order() {
       every earlier in result.order()[..at] {
@@ -133,14 +129,73 @@ pub fn accurate_march(
   sources: [PointSource],
   limit: F64 = F64.infinity(),
 ) -> Arrivals fails Problem {
+  claim terminates
+
+  // Bad input is refused, and good input only if a time overflows, which a finite limit rules out.
+  claim if is_good_accurate_input(grid, speeds, sources) and not limit.is_nan() {
+    succeeds or (limit == F64.infinity() and fails :overflow(_))
+  } else {
+    fails
+  }
+
+  // A refusal of the input names a fault that it really has.
+  claim if fails Problem(problem) { is_accurate_fault(problem, grid, speeds, sources, limit) }
+
+  // Cells are settled once each, in nondecreasing time.
+  claim if succeeds {
+    every at, later in result.order() {
+      every earlier in result.order()[..at] {
+        earlier != later
+          and result.time(earlier) is some(a)
+          and result.time(later) is some(b)
+          and a <= b
+      }
+    }
+  }
+
+  // The front never enters a cell with zero speed, and never jumps.
+  claim if succeeds {
+    every cell: Cell {
+      if value_at(cell, grid, speeds) == 0.0 { result.time(cell) is none }
+    }
+  }
+
+  claim if succeeds and result.order() returns order {
+    every at, cell in order {
+      (any source in sources { grid.cell_at(source.position) == cell })
+        or any earlier in order[..at] { earlier.is_beside(cell) }
+    }
+  }
+
+  // A source that's due within the limit is reached, and no later than that.
+  claim if succeeds {
+    every source in sources {
+      if grid.cell_at(source.position) is some(cell)
+          and source.due(cell, grid, speeds) is some(due)
+          and (due <= limit or limit == F64.infinity()) {
+        result.time(cell) is some(time) and time <= due
+      }
+    }
+  }
+
+  // With no limit, it reaches every open cell beside one that it reaches.
+  claim if succeeds and limit == F64.infinity() {
+    every from: Cell {
+      every to: Cell {
+        if from.is_beside(to) and grid.index(to) is some(index) and speeds[index] > 0.0 {
+          result.time(from) is none or result.time(to) is not none
+        }
+      }
+    }
+  }
+
+  proof grids.all_neighbors_are_beside(grid)
+
   check_speeds(grid, speeds)
   if limit.is_nan() { fail :bad_limit }
   (seeds, origins) = place(grid, speeds, sources)
   front = marching.spread(grid, speeds, seeds, origins, limit)
-  owners = List.filled_by(grid.cell_count, index => {
-    if front.is_settled(index) { sources[front.ray(index).origin].label } else { 0 }
-  })
-
+  owners = labeling.owners_by_origin(front, sources.map(source => Label(source.label)))
   Arrivals { front, owners, speeds }
 }
 
@@ -184,7 +239,11 @@ fn Arrivals.owner(self, index: Size) -> Int? {
 }
 
 // Lists the cells that were reached, in the order that they were settled.
-pub fn Arrivals.order(self) -> List<Cell> { @front.order.map(index => @front.grid.cell(index)) }
+pub fn Arrivals.order(self) -> List<Cell> {
+  claim every cell: Cell { result.has(cell) == (@time(cell) is not none) }
+
+  @front.order.map(index => @front.grid.cell(index))
+}
 
 // Traces a route downhill from the cell's center to a source with the cell's label, with a waypoint
 // in each cell that it crosses. Returns none if the cell is unreached.
@@ -313,6 +372,8 @@ fn place(grid: Grid, speeds: [F64], sources: [PointSource]) -> (List<Seed>, List
   require speeds.size == grid.cell_count
   proved require marching.are_speeds(speeds)
   claim if succeeds { are_placed(result.0, result.1, grid, speeds, sources) }
+  claim succeeds == is_good_accurate_input(grid, speeds, sources)
+  claim if fails Problem(problem) { is_source_fault(problem, grid, speeds, sources) }
 
   var seeds = List<Seed>(), origins = List<Origin>()
   for at, source in sources {
@@ -357,6 +418,47 @@ spec fn is_march_fault(
     :bad_start(at) => sources.get(at) is some(source) and not source.start.is_finite()
     :bad_limit => limit.is_nan()
     :overflow(_) => limit == F64.infinity() and is_good_input(grid, speeds, sources)
+    else => false
+  }
+}
+
+spec fn is_good_accurate_input(grid: Grid, speeds: [F64], sources: [PointSource]) -> Bool {
+  speeds.size == grid.cell_count and marching.are_speeds(speeds) and every source in sources {
+    source.start.is_finite()
+      and grid.cell_at(source.position) is some(cell)
+      and value_at(cell, grid, speeds) is some(speed)
+      and speed > 0.0
+  }
+}
+
+spec fn is_accurate_fault(
+  problem: Problem,
+  grid: Grid,
+  speeds: [F64],
+  sources: [PointSource],
+  limit: F64,
+) -> Bool {
+  if problem is :overflow(_) {
+    return limit == F64.infinity() and is_good_accurate_input(grid, speeds, sources)
+  }
+
+  is_source_fault(problem, grid, speeds, sources)
+    or is_march_fault(problem, grid, speeds, [], limit)
+}
+
+spec fn is_source_fault(
+  problem: Problem,
+  grid: Grid,
+  speeds: [F64],
+  sources: [PointSource],
+) -> Bool {
+  match problem {
+    :source_off_grid(at) =>
+      sources.get(at) is some(source) and grid.cell_at(source.position) is none
+    :source_blocked(at) => sources.get(at) is some(source)
+      and grid.cell_at(source.position) is some(cell)
+      and value_at(cell, grid, speeds) == 0.0
+    :bad_start(at) => sources.get(at) is some(source) and not source.start.is_finite()
     else => false
   }
 }

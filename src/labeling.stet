@@ -53,6 +53,19 @@ pub fn owners(front: Front, seeds: [Seed], labels: [Label]) -> List<Int> {
   stakes.map(stake => stake.label)
 }
 
+// Does the same for an accurate front, which chose each cell's source as it went.
+pub fn owners_by_origin(front: Front, labels: [Label]) -> List<Int> {
+  proved require labels.size == front.origins.size and front.is_traceable()
+  claim follow_the_front(result, front)
+  claim if front.is_accurate() {
+    every index, owner in result { owner == labels[front.ray(index).origin] }
+  }
+
+  // With no sources, there are no rays.
+  if labels.is_empty() { return List.filled(front.grid.cell_count, 0) }
+  List.filled_by(front.grid.cell_count, index => labels[front.ray(index).origin])
+}
+
 // Returns a stake for each cell, which has a seed's label wherever one set the cell's time.
 fn first_stakes(front: Front, seeds: [Seed], labels: [Label]) -> List<Stake> {
   require labels.size == seeds.size

@@ -74,5 +74,21 @@ pub proof fn longer_spread_extends(
     b.extends(a) and b.adds_nothing_by(short, a)
   }
 
-  longer_run_extends(seeded(grid, speeds, seeds, origins), speeds, Stencils(grid), short, long)
+  if seeded(grid, speeds, seeds, origins) returns start {
+    longer_run_extends(start, speeds, Stencils(grid), short, long)
+  }
+}
+
+// An accurate front gets to no cell before the seed that it came from.
+pub proof fn origin_was_due(front: Front, seeds: [Seed], index: Size) {
+  require front.is_accurate() and front.is_traceable() and front.credits(seeds)
+  require front.has_settled(index)
+  claim seeds.get(front.ray(index).origin) is some(seed) and seed.time <= front.settled_time(index)
+  decreases front.rank(index)
+
+  upwind = front.upwind(index)
+  if upwind.x != 0 { origin_was_due(front, seeds, index + upwind.x) }
+  if upwind.y != 0 {
+    origin_was_due(front, seeds, index + upwind.y * front.grid.columns)
+  }
 }
