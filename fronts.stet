@@ -6,7 +6,7 @@ pub module
 must not panic
 must terminate
 
-part proved, proved_accurate
+part proved, proved_accurate, proved_positions
 
 import ./src/grids
 import ./src/labeling { Label }

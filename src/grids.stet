@@ -27,6 +27,7 @@ const rescaling = 4.149515568880993e180
 // This does the job of `hypot`, which proofs can't follow.
 pub fn Position.distance_to(self, other: Position) -> F64 {
   claim if @is_finite() and not other.x.is_nan() and not other.y.is_nan() { result >= 0.0 }
+  claim if other.is_finite() and not @x.is_nan() and not @y.is_nan() { result >= 0.0 }
 
   (x, y) = (other.x - @x, other.y - @y)
   longer = max(x.abs(), y.abs())

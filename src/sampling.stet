@@ -3,8 +3,12 @@
 // Interpolating among the nearest centers would reach through walls, and would change with the
 // limit. So a position's time follows from its own cell, and from cells that were settled before.
 
+part sampling_rules
+
 import ./grids { Position }
-import ./marching { Front }
+import ./labeling { Label }
+import ./marching { Front, Seed }
+import ./stencils { is_positive }
 
 // Returns when the front got to a position in a settled cell, whose speed is `speed`.
 pub fn time(front: Front, index: Size, speed: F64, position: Position) -> F64 {
@@ -46,10 +50,12 @@ fn rise(front: Front, index: Size, center: Position, position: Position) -> F64 
 // for just the cell's own source would let labels affect times.
 fn held_back(front: Front, start: Size, estimate: F64) -> F64 {
   proved require front.is_traceable() and front.has_settled(start)
+  claim identical(result, held(front, start, estimate))
 
-  var index = start, held = estimate
-  while held < front.settled_time(index) {
+  var index = start, delayed = estimate
+  while delayed < front.settled_time(index) {
     invariant front.has_settled(index)
+    invariant identical(held(front, index, delayed), held(front, start, estimate))
     decreases front.rank(index)
 
     upwind = front.upwind(index)
@@ -61,10 +67,10 @@ fn held_back(front: Front, start: Size, estimate: F64) -> F64 {
     } else {
       // The sources behind the earlier neighbor had started by its time.
       (row_time, column_time) = (front.settled_time(in_row), front.settled_time(in_column))
-      held = max(held, min(row_time, column_time))
+      delayed = max(delayed, min(row_time, column_time))
       index = if row_time < column_time { in_column } else { in_row }
     }
   }
 
-  held
+  delayed
 }
