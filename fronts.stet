@@ -377,8 +377,6 @@ fn place(grid: Grid, speeds: [F64], sources: [PointSource]) -> (List<Seed>, List
 
   var seeds = List<Seed>(), origins = List<Origin>()
   for at, source in sources {
-    invariant are_placed(seeds, origins, grid, speeds, sources[..at])
-
     cell = grid.cell_at(source.position) else fail :source_off_grid(at)
     index = grid.index(cell) else fail :source_off_grid(at)
     if speeds[index] == 0.0 { fail :source_blocked(at) }

@@ -119,10 +119,7 @@ fn seeded(grid: Grid, speeds: [F64], seeds: [Seed], origins: [Origin]) -> Front 
   }
 
   for origin, seed in seeds {
-    invariant identical(front.grid, grid) and front.order.is_empty()
-    invariant identical(front.origins, origins) and front.credits(seeds[..origin])
     invariant every at in 0..origin { front.is_due_by(seeds[at].index, seeds[at].time) }
-    invariant every slot in front.slots { slot.upwind.is_start() }
 
     ray = Ray { origin, top_speed: speeds[seed.index] }
     front.offer_estimate(seed.index, Estimate { time: seed.time, upwind: Upwind {}, ray })

@@ -54,7 +54,6 @@ fn held_back(front: Front, start: Size, estimate: F64) -> F64 {
 
   var index = start, delayed = estimate
   while delayed < front.settled_time(index) {
-    invariant front.has_settled(index)
     invariant identical(held(front, index, delayed), held(front, start, estimate))
     decreases front.rank(index)
 

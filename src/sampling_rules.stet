@@ -62,8 +62,6 @@ proof fn held_until_start(
   upwind = front.upwind(index)
   (in_row, in_column) = (index + upwind.x, index + upwind.y * front.grid.columns)
   if upwind.x != 0 and upwind.y != 0 {
-    labeling.label_has_started(front, seeds, labels, owners, in_row)
-    labeling.label_has_started(front, seeds, labels, owners, in_column)
     later = max(estimate, min(front.settled_time(in_row), front.settled_time(in_column)))
     held_until_start(front, seeds, labels, owners, in_row, later)
     held_until_start(front, seeds, labels, owners, in_column, later)
