@@ -47,10 +47,14 @@ pub fn Ray.distance_past(
   radius = origin.position.distance_to(center) * (@top_speed / speed)
   (x, y) = (position.x - center.x, position.y - center.y)
 
-  // This is the difference of two radii, in a form that doesn't cancel when they're large.
-  (outward_x, outward_y) = (@heading.x + x / radius, @heading.y + y / radius)
-  total = 1.0 + outward_x.hypot(outward_y)
-  x * ((@heading.x + outward_x) / total) + y * ((@heading.y + outward_y) / total)
+  // This is the difference of two radii, in a form that doesn't cancel when they're large. They're
+  // measured in a unit that keeps both from overflowing.
+  unit = max(radius, max(x.abs(), y.abs()))
+  inner = if radius < unit { radius / unit } else { 1.0 }
+  (inner_x, inner_y) = (inner * @heading.x, inner * @heading.y)
+  (outer_x, outer_y) = (inner_x + x / unit, inner_y + y / unit)
+  total = inner + outer_x.hypot(outer_y)
+  x * ((inner_x + outer_x) / total) + y * ((inner_y + outer_y) / total)
 }
 
 // The cell whose time is wanted.

@@ -31,6 +31,23 @@ test "on even ground, one source's times are right everywhere" (seed: u32) {
   grid = draw_grid(edit rng, 40)
   speed = (6.0 * rng.float() - 3.0).exp()
   source = PointSource { position: draw_position(edit rng, grid), start: rng.float() - 0.5 }
+  check_even_ground(grid, speed, source)
+}
+
+const scales = [1e-300, 1e-160, 1e-17, 1.0, 1e17, 1e160, 1e300]
+
+test "they are at any scale, and on the narrowest cells" (seed: u32) {
+  var rng = random.new(seed)
+  grid = Grid(7, 7, scales[rng.below(scales.size)], scales[rng.below(scales.size)])
+  speed = max(grid.dx, grid.dy) * (10.0).powi(rng.between(-5, 5))
+  check_even_ground(grid, speed, PointSource { position: draw_position(edit rng, grid) })
+}
+
+test "a cell may be too wide to measure in its own heights" {
+  check_even_ground(Grid(2, 2, 1e160, 1e-160), 1.0, source_at(0.0, 0.0))
+}
+
+fn check_even_ground(grid: Grid, speed: F64, source: PointSource) {
   arrivals = accurate_march(grid, grid.map(_ => speed), [source])
 
   // The promise is a fifth of a crossing, but anything more than rounding is a slip.
