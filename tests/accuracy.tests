@@ -147,11 +147,13 @@ test "it does at any angle, however thin it is or near the source" (seed: u32) {
   from = draw_position(edit rng, Grid(12, first, grid.dx, grid.dy))
   arrivals = accurate_march(grid, speeds, [PointSource { position: from }])
 
-  (width, crossing) = (F64(count) * grid.dy, max(grid.dx, grid.dy))
-  for cell in arrivals.order().filter(cell => cell.row >= first + count) {
+  (edge, crossing) = ((F64(first) - 0.5) * grid.dy, max(grid.dx, grid.dy))
+  rounding = 1e-12 * grid.dy / slow
+  for cell in arrivals.order().filter(cell => cell.row >= first) {
     for to in positions_in(grid, cell) {
+      width = min(to.y - edge, F64(count) * grid.dy)
       (time, open) = (time_at(arrivals, to), to.y - from.y - width)
-      straight_across = (open + width / slow) * (1.0 - 1e-12)
+      straight_across = open + width / slow - rounding
       expect time >= straight_across - if to == grid.center(cell) { 0.0 } else { 0.05 * crossing }
 
       // Just behind a strip that's beside the source, the front is a wedge, and is taken for a
