@@ -248,15 +248,22 @@ pub fn Arrivals.order(self) -> List<Cell> {
 // Traces a route downhill from the cell's center to a source with the cell's label, with a waypoint
 // in each cell that it crosses. Returns none if the cell is unreached.
 pub fn Arrivals.route(self, cell: Cell) -> List<Waypoint>? {
+  claim identical(result, @route_from(cell, @front.grid.center(cell)))
+
   @route_from(cell, @front.grid.center(cell))
 }
 
 // Traces the route that starts at exactly this position. If the source is elsewhere in the same
 // cell, that's a straight line between two waypoints.
 pub fn Arrivals.route_at(self, position: Position) -> List<Waypoint>? {
+  claim if @front.grid.cell_at(position) is some(cell) {
+    identical(result, @route_from(cell, position))
+  }
+
   @route_from(try @front.grid.cell_at(position), position)
 }
 
+// The claims of `route` and `route_at` tie them to these.
 fn Arrivals.route_from(self, cell: Cell, position: Position) -> List<Waypoint>? {
   claim terminates
 

@@ -77,6 +77,31 @@ pub proof fn accurate_position_waits_for_its_source(
   }
 }
 
+// The plain march's route from a position ends exactly at the center of a source with its label.
+pub proof fn position_leads_to_its_source(
+  grid: Grid,
+  speeds: [F64],
+  sources: [Source],
+  limit: F64,
+  position: Position,
+) {
+  claim if march(grid, speeds, sources, limit) returns arrivals
+      and arrivals.route_at(position) returns some(route) {
+    route.last() is some(end) and any source in sources {
+      end.cell == source.cell
+        and end.position() == grid.center(source.cell)
+        and arrivals.label_at(position) == source.label
+    }
+  }
+
+  if march(grid, speeds, sources, limit) returns arrivals
+      and seeds_of(grid, speeds, sources) returns seeds
+      and arrivals.route_at(position) returns some(route)
+      and grid.index(route[route.size - 1].cell) is some(end) {
+    labeling.start_has_its_label(arrivals.front, seeds, labels_of(sources), arrivals.owners, end)
+  }
+}
+
 // A limit never changes the time, label or route of a position that's reached.
 pub proof fn limit_changes_no_position(
   grid: Grid,
