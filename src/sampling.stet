@@ -53,10 +53,13 @@ fn held_back(front: Front, start: Size, estimate: F64) -> F64 {
   claim identical(result, held(front, start, estimate))
 
   var index = start, delayed = estimate
-  while delayed < front.settled_time(index) {
-    invariant identical(held(front, index, delayed), held(front, start, estimate))
-    decreases front.rank(index)
 
+  // Each step is to a cell that was settled earlier, so the count doesn't run out.
+  for steps in 0..front.order.size {
+    invariant identical(held(front, index, delayed), held(front, start, estimate))
+    invariant front.has_settled(index) and front.rank(index) + steps < front.order.size
+
+    if not (delayed < front.settled_time(index)) { break }
     upwind = front.upwind(index)
     if upwind.is_start() { return front.settled_time(index) }
 
