@@ -32,7 +32,8 @@ walk there, at that cell's speed. In the plain march, that's just its start.
 - The plain march times a step by the speed of the cell that it enters. The accurate march uses both
   cells, never takes longer than at the slower one's speed, and charges a slow strip's whole crossing.
 - With several sources, rule 10 holds wherever the second to arrive is three crossings behind or more.
-- A source that's off the grid, not finite or in a cell with zero speed is refused.
+- A source that's off the grid, not finite or in a cell with zero speed is refused. A position that
+  isn't finite is reported as off the grid.
 - Start times may be negative. A source claims nothing if the front gets to its cell strictly before
   it's due. Of two sources that are due in the same cell together, the first in the list wins.
 - Times are plain F64 sums in both marches, so a large start can swamp a short step. Rule 10 is apart
@@ -40,6 +41,8 @@ walk there, at that cell's speed. In the plain march, that's just its start.
 - A step that overflows is an overflow, even where a start near -1e308 would bring the time back in
   range. So the cell is refused, or unreached if there's a limit. If two neighbors still get the
   front into such a cell, its time can be a little late.
+- A source's walk to its center can overflow too, unless another front gets there in time. A position in
+  a reached cell always has a time, which is infinite if it overflows.
 - Cells with equal times are settled in no promised order, and a cell that two fronts reach together
   may go to either. The same input always gives the same answer.
 - Labels have no effect on times.
@@ -47,11 +50,12 @@ walk there, at that cell's speed. In the plain march, that's just its start.
   does a position that's off the grid or not finite.
 - `grid.cell` panics on an index that's off the grid, as a list's index would.
 - A position belongs to the cell with the nearest center, and on a border to the higher column or
-  row. It has that cell's label.
+  row. It has that cell's label. A border is at `(column + 0.5) * dx`, as an F64 rounds that.
 - A position's time differs from its cell's by at most the straight walk from the center, even if
   that's past the limit. In a cell that its own source claims, it's the start plus the straight walk
   from the source.
-- A position's route starts exactly there. Within one cell, it's a straight line.
+- A position's route starts exactly there. Within one cell, it's a straight line between two
+  waypoints, or just one if it starts at the source.
 - A signed distance is measured from the outline of a shape that the user gives, negative inside,
   with no regard to speeds.
 - A cell whose level is exactly zero is on the outline. The edge of the grid is no part of it.

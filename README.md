@@ -33,62 +33,126 @@ fn main() {
 }
 ```
 
+Stations and addresses don't sit on the centers of cells. The accurate march starts from real
+positions, and either march answers at any position.
+
+```stet
+import local/fronts { Grid, PointSource, Position }
+
+fn main() {
+  grid = Grid(101, 101)
+  station = PointSource { position: Position(10.4, 20.4), label: 1 }
+  arrivals = fronts.accurate_march(grid, grid.map(_ => 1.0), [station])
+
+  // This is 7 away. The plain march between the nearest centers takes 8.46.
+  address = Position(14.6, 26.0)
+  if arrivals.time_at(address) is some(time) and arrivals.label_at(address) is some(label) {
+    Console.print("station {label} arrives at {time.to_fixed(2)}")
+  }
+
+  if arrivals.route_at(address) is some(route) {
+    for point in route { Console.print("{point.x.to_fixed(2)} {point.y.to_fixed(2)}") }
+  }
+}
+```
+
+Choose `accurate_march` if your sources are off center, or if an error of a cell or two matters, as
+it does on a short trip. `march` is faster and needs less memory, and does well on long trips.
+
 demo/main.stet draws a map. Build it with `stet build demo/main.stet -o tmp/demo`.
 
 | Call | What it gives |
 |-|-|
 | `Grid(columns, rows, dx, dy)` | A grid. The spacings are 1 unless you give them. |
-| `grid.map(f)`, `grid.index(cell)`, `grid.cell(index)` | A list of a value for each cell, row by row, and positions in it. |
+| `grid.map(f)`, `grid.index(cell)`, `grid.cell(index)` | A list of a value for each cell, row by row, and indexes in it. |
+| `grid.center(cell)`, `grid.cell_at(position)` | A cell's center, which is at `(column * dx, row * dy)`, and the cell that a position belongs to, or `none`. |
 | `march(grid, speeds, sources, limit)` | The `Arrivals` at or before `limit`, which you can leave out. |
+| `accurate_march(grid, speeds, sources, limit)` | The same, from a `PointSource` each. It's due at its cell's center at its start plus the straight walk there. |
 | `arrivals.time(cell)`, `arrivals.times()` | Arrival times, with `none` for an unreached cell. |
 | `arrivals.label(cell)`, `arrivals.labels()` | The label of the claiming source, or `none`. Sources may share one. |
 | `arrivals.order()` | The cells that were reached, as they were settled. |
-| `arrivals.route(cell)` | A waypoint in each cell on the way back to the source, or `none`. A cell's center is at `(column * dx, row * dy)`. |
+| `arrivals.route(cell)` | A waypoint in each cell on the way back to the source, or `none`. Within one cell, it's a straight line. |
+| `arrivals.time_at(position)`, `label_at`, `route_at` | The same for a position, or `none` if its cell is unreached. Its time can be a little past the limit. |
 | `signed_distances(grid, levels, limit)` | Each cell's distance from where `levels` crosses zero, with its level's sign. It's infinite past `limit`, or if there's no outline. |
+
+A position belongs to the cell with the nearest center, and on a border to the higher column or row.
+So a grid reaches half a cell past its outer centers, and includes only its low edges.
 
 Bad input fails with a `Problem` that says where it is, and so does a time, or a single step, that's
 too large for an F64.
 
 ## Accuracy and speed
-The method is of the first order, so a finer grid gives a better answer. On even ground, times from
-a source are exact along its row and column, and late in between: on a diagonal, by about one cell's
-crossing after 50 cells and two after 800. These are the other errors that random trials found:
+Errors are in *crossings*, each of which is the larger spacing divided by the speed. So a finer grid
+gives a better answer.
+
+**The plain march** is of the first order. On even ground, times from a source are exact along its
+row and column, and late in between: on a diagonal, by about one crossing after 50 cells and two
+after 800. These are the other errors that random trials found:
 - Where fronts meet, a time can be half a crossing earlier than any of them would be alone.
 - Where they nearly tie, a cell may go to a source that's up to 2.5 crossings behind the first. A
   route from there can be two cells too long, and turn by 45 degrees, or more if cells are narrow.
 - On shapes up to 14 cells a side, a signed distance is from half a cell short to one cell long,
   measured by the larger spacing. At 80 a side, it's within a cell and a quarter.
 
+**The accurate march** is within a fifth of a crossing at any position on even, open ground,
+wherever the second source to arrive is at least three crossings behind. It promises no bound
+elsewhere. These are the worst errors that bench/errors.stet found in 10,000 scenes of each kind, 60
+cells a side, with cells from square to a hundred times as long as wide:
+
+| Where | Early | Late |
+|-|-|-|
+| Even, open ground, with one source or one that's three crossings ahead | under 0.001 | under 0.001 |
+| Even, open ground, where fronts meet | 0.46 | 1.5 |
+| A speed that grows by up to 5% a cell, on square cells | 0.14 | 0.19 |
+| The same, on narrow cells | 0.25 | 0.29 |
+| Behind a wall, around its end | 0.48 | 2.5 |
+| Past a strip that's up to 100 times slower, in crossings of the open ground | 0.33 | 0.31 |
+| Into ground that's up to 10 times slower or faster, in crossings of the slower | 0.29 | 0.57 |
+
+The error behind a wall grows slowly with distance, as the plain march's does. Just past a slow
+strip that touches the source, a time can be half a crossing early. Among some 20 sources on uneven
+or walled ground, 400 cells a side, a time was from 1.2 crossings earlier to one later than the
+first source's alone, and a cell's source was up to 2.1 behind the first.
+
 Count start times from somewhere near zero, and not from 1970. Each step is rounded to the precision
 of the time that it's added to, so a large start can swamp a short step.
 
-A million cells take about 0.2 s, and a hundred million about 35 s and 6 GB. A front that's millions
+A plain march of a million cells takes about 0.2 s, and of a hundred million about 35 s and 6 GB. An
+accurate one takes about one and a half times as long, and 100 bytes a cell. A front that's millions
 of cells long takes up to four times as long. bench/main.stet measures this.
 
 ## What's proved
-These hold for every input, with floating-point rounding taken into account. The claims are in
-fronts.stet, proved.stet and src/grids.stet.
+These hold for every input and both marches, with floating-point rounding taken into account. In the
+plain march, a source is due when it starts. The claims are in fronts.stet, proved*.stet and
+src/grids.stet.
 
 **Times**
 - Cells are settled once each, in nondecreasing time.
 - A cell with zero speed is never reached, and nor is one that's cut off from every source. With no
   limit, every other cell is reached.
-- A source that starts within the limit is reached no later than it starts.
+- A source that's due within the limit is reached no later than that.
 - An open cell is reached no later than by a straight step from a neighbor, if that's within the
-  limit.
-- Every reached cell has the label of a source that had started by then, and no other has a label.
-- A source claims its own cell if that's reached just as it starts. Of several, the first does.
+  limit. The step is at the entered cell's speed, or in the accurate march at the slower cell's.
+- Every reached cell has the label of a source that was due by then, and no other has a label.
+- A source claims its own cell if that's reached just as it's due. Of several, the first does.
+
+**Positions**
+- A position has a time, a label and a route exactly when its cell was reached, and none if it isn't
+  finite. Its label is its cell's, and so is its time at the center.
+- No position is reached before a source with its label has started.
+- In a cell that its own source claims, an accurate time is the start plus the straight walk.
 
 **Limits**
 - A march settles just the cells that the full run, or any longer one, reaches by its limit. They
-  come in the same order, with exactly the same times, labels and routes.
+  come in the same order, with exactly the same times, labels and routes, at every position.
 - A limit makes the signed distances that are over it infinite, and changes no others.
 
 **Routes**
-- Every reached cell has a route from its center. Each step is to a cell that shares a side, has the
-  same label, doesn't have zero speed and was reached no later.
-- Each waypoint is in the cell that it names, or on that cell's border.
-- The route ends at the center of a source with that label, whose cell's time is its start.
+- A route starts exactly at its position, or at its cell's center. Unless it's a line within one
+  cell, each step is to a cell that shares a side, has the same label, doesn't have zero speed and
+  was reached no later.
+- Each waypoint between the ends is in the cell that it names, or on that cell's border.
+- The route ends exactly at a source with that label, whose cell was reached just as it was due.
 
 **Signed distances**
 - A distance is never positive where the level is negative, or negative where it isn't.
@@ -100,7 +164,7 @@ fronts.stet, proved.stet and src/grids.stet.
 **Every call**
 - It ends, and doesn't panic. That leaves out running out of memory, the function that you pass to
   `grid.map`, and `grid.cell` of an index that's off the grid, which is checked at run time.
-- `march` and `signed_distances` refuse bad input. They refuse good input only by reporting an
+- Both marches and `signed_distances` refuse bad input. They refuse good input only by reporting an
   overflow, and never if the limit is finite.
 - A refusal of bad input names a fault that the input has, at the cell or source that has it.
 - `Grid(…)` gives the size and spacings that were asked for, and refuses just those that are bad.
@@ -111,6 +175,11 @@ supposes that a step of the march returns, which `stet prove` lists as assumed.
 ## What's only tested
 - That the times are right, against a plain solver and exact geometry. The bounds above would allow
   a front that's too fast, or one that only moves along the grid.
+- That accurate times are within a fifth of a crossing, and that a slow strip costs its whole crossing.
+- That `grid.cell_at` finds the nearest center, and `distance_to` the straight distance. The proofs
+  about positions go by their answers.
+- That a position's time is within the straight walk of its center's, and that in a plain source's
+  own cell it's the start plus that walk.
 - That a label is that of the first source to arrive, against the exact borders on open ground, and
   against each source marching alone.
 - That labels have no effect on times.
@@ -119,5 +188,5 @@ supposes that a step of the march returns, which `stet prove` lists as assumed.
   the whole outline. Nothing proves that a distance isn't too small.
 - That an overflow is only reported if there is one, and at the right cell.
 
-slow/importer.sh releases the example above from a new project. Run it after changing a proof, since
+slow/importer.sh releases the examples above from a new project. Run it after changing a proof, since
 an importer's build proves some of the claims again.
