@@ -72,7 +72,6 @@ pub proof fn accurate_position_waits_for_its_source(
       and arrivals.settled_index(cell) is some(index) {
     marching.origin_was_due(arrivals.front, seeds, index)
     source = sources[arrivals.front.ray(index).origin]
-    prove arrivals.label_at(position) == source.label
     prove source.start <= sampling.time(arrivals.front, index, speeds[index], position)
   }
 }

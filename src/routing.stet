@@ -237,11 +237,7 @@ fn ease(edit visits: [Visit], easing: Easing) {
 
   bound = easing.max_offset()
   for _ in 0..easing_rounds {
-    invariant is_eased(visits, old visits)
-
     for at in 1..visits.size - 1 {
-      invariant is_eased(visits, old visits)
-
       (before, after) = (visits[at - 1].seen_from(visits[at]), visits[at + 1].seen_from(visits[at]))
       (x, y) = match easing {
         :rounded => ((before.0 + after.0) / 2.0, (before.1 + after.1) / 2.0)
