@@ -27,22 +27,25 @@ walk there, at that cell's speed. In the plain march, that's just its start.
 12. No position is reached through a wall, or before a source with its label has started.
 
 ## Other rules
-- A grid has two dimensions, with one spacing for each. It may have no cells, and a march no sources.
+- A grid has two dimensions, with one spacing for each. It may have no cells, and a march no
+  sources.
 - The front moves between cells that share a side, so walls that meet at a corner are closed.
 - The plain march times a step by the speed of the cell that it enters. The accurate march uses both
-  cells, never takes longer than at the slower one's speed, and charges a slow strip's whole crossing.
-- With several sources, rule 10 holds wherever the second to arrive is three crossings behind or more.
+  cells, never takes longer than at the slower one's speed, and charges a slow strip's whole
+  crossing.
+- With several sources, rule 10 holds wherever the second to arrive is three crossings behind or
+  more.
 - A source that's off the grid, not finite or in a cell with zero speed is refused. A position that
   isn't finite is reported as off the grid.
 - Start times may be negative. A source claims nothing if the front gets to its cell strictly before
   it's due. Of two sources that are due in the same cell together, the first in the list wins.
-- Times are plain F64 sums in both marches, so a large start can swamp a short step. Rule 10 is apart
-  from that rounding.
+- Times are plain F64 sums in both marches, so a large start can swamp a short step. Rule 10 is
+  apart from that rounding.
 - A step that overflows is an overflow, even where a start near -1e308 would bring the time back in
   range. So the cell is refused, or unreached if there's a limit. If two neighbors still get the
   front into such a cell, its time can be a little late.
-- A source's walk to its center can overflow too, unless another front gets there in time. A position in
-  a reached cell always has a time, which is infinite if it overflows.
+- A source's walk to its center can overflow too, unless another front gets there in time. A
+  position in a reached cell always has a time, which is infinite if it overflows.
 - Cells with equal times are settled in no promised order, and a cell that two fronts reach together
   may go to either. The same input always gives the same answer.
 - Labels have no effect on times.

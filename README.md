@@ -175,7 +175,8 @@ supposes that a step of the march returns, which `stet prove` lists as assumed.
 ## What's only tested
 - That the times are right, against a plain solver and exact geometry. The bounds above would allow
   a front that's too fast, or one that only moves along the grid.
-- That accurate times are within a fifth of a crossing, and that a slow strip costs its whole crossing.
+- That accurate times are within a fifth of a crossing, and that a slow strip costs its whole
+  crossing.
 - That `grid.cell_at` finds the nearest center, and `distance_to` the straight distance. The proofs
   about positions go by their answers.
 - That a position's time is within the straight walk of its center's, and that in a plain source's
