@@ -1,7 +1,10 @@
 # Notes
 
 ## Open questions
-There are none.
+- Should a short route also keep off slow ground? Rule 6 keeps it off walls, though its ticket
+  doesn't mention them. "Downhill" is taken to mean from one waypoint to the next, so a leg may cut
+  across slow cells, another label's or ones past the limit, as far as the tolerance allows. Asking
+  every cell under a leg to be downhill would keep most waypoints on rough ground.
 
 ## Rules that must always hold
 These are for both marches. A source is *due* at its cell's center at its start plus the straight
@@ -15,16 +18,21 @@ walk there, at that cell's speed. In the plain march, that's just its start.
 5. Times, labels, routes and distances are those of travel in any direction, and not just along the
    grid, however many sources there are.
 6. A route only goes downhill, never touches a cell with zero speed, and ends exactly at a source
-   with the label that claims its first cell.
+   with the label that claims its first cell. So a short route's legs never touch such a cell
+   either, whatever the tolerance.
 7. A signed distance is never on the wrong side of the outline, and its size is the distance to
    where the levels cross zero, however steep they are elsewhere.
 8. A source's cell is reached no later than it's due, and no cell before a source with its label is.
-9. Every call ends, and bad speeds, sources, levels or limits are refused without a panic.
+9. Every call ends, and bad speeds, sources, levels, limits or tolerances are refused without a
+   panic.
 10. On even, open ground with one source, every accurate time is within a fifth of a crossing of the
     true one. A crossing is the larger spacing divided by the speed.
 11. A position is reached exactly when its cell is, and a limit never changes its time, label or
     route.
 12. No position is reached through a wall, or before a source with its label has started.
+13. A short route starts and ends exactly where the full one does.
+14. No waypoint that a short route leaves out is farther than the tolerance from the leg that
+    replaces it, apart from rounding.
 
 ## Other rules
 - A grid has two dimensions, with one spacing for each. It may have no cells, and a march no
@@ -59,6 +67,13 @@ walk there, at that cell's speed. In the plain march, that's just its start.
   from the source.
 - A position's route starts exactly there. Within one cell, it's a straight line between two
   waypoints, or just one if it starts at the source.
+- A short route is just its two ends whenever that one leg will do. Otherwise it needn't have the
+  fewest waypoints, and a larger tolerance doesn't always give fewer.
+- A leg that leaves out waypoints doesn't graze a wall's corner: it passes at least a
+  hundred-thousandth of a cell away. It may start on a wall's edge, or run along one, where that
+  edge belongs to open cells.
+- A tolerance of -0.0 is zero. At zero, only rounding decides whether a waypoint on a slanting line
+  is left out.
 - A signed distance is measured from the outline of a shape that the user gives, negative inside,
   with no regard to speeds.
 - A cell whose level is exactly zero is on the outline. The edge of the grid is no part of it.
