@@ -259,7 +259,7 @@ fn middle_in_cell(from: (F64, F64), to: (F64, F64), bound: F64) -> (F64, F64) {
 }
 
 // Returns the first and last parts of the way between two offsets that are within `bound` of zero.
-fn part_within(from: F64, to: F64, bound: F64) -> (F64, F64) {
+pub fn part_within(from: F64, to: F64, bound: F64) -> (F64, F64) {
   if from == to { return (0.0, 1.0) }
   (low, high) = ((-bound - from) / (to - from), (bound - from) / (to - from))
   (min(low, high).clamp(0.0, 1.0), max(low, high).clamp(0.0, 1.0))

@@ -1,0 +1,57 @@
+// The straight line between two waypoints, and what lies near it.
+
+import ./grids { Cell, Grid, Position }
+import ./routing { Waypoint }
+
+pub type Leg { from: Waypoint, to: Waypoint }
+
+pub fn Leg.new(from: Waypoint, to: Waypoint) -> Leg { Leg { from, to } }
+
+// Measures to the nearest point of the leg, which may be one of its ends.
+pub fn Leg.distance_to(self, point: Position) -> F64 {
+  (from, to) = (@from.position(), @to.position())
+  longer = max((to.x - from.x).abs(), (to.y - from.y).abs())
+  if longer == 0.0 { return from.distance_to(point) }
+
+  // No two lengths are multiplied, since that could overflow or underflow.
+  (run, rise) = ((to.x - from.x) / longer, (to.y - from.y) / longer)
+  length = (run * run + rise * rise).sqrt()
+  (x, y) = (run / length, rise / length)
+  if (point.x - from.x) * x + (point.y - from.y) * y <= 0.0 { return from.distance_to(point) }
+  if (point.x - to.x) * x + (point.y - to.y) * y >= 0.0 { return to.distance_to(point) }
+  ((point.x - from.x) * y - (point.y - from.y) * x).abs()
+}
+
+// A leg counts as touching any cell that it passes this close to, in cells. That's far more than
+// rounding, so it can't slip between walls that meet at a corner. It's less than the gap that a
+// route's waypoints leave, so it can still follow a wall.
+const clearance = 1e-5
+
+// Returns whether the leg keeps off every cell with zero speed. It never leaves the columns and
+// rows between its ends' cells, so an end may be on the very edge of a wall that's outside those.
+pub fn Leg.is_open(self, grid: Grid, speeds: [F64]) -> Bool {
+  require speeds.size == grid.cell_count
+
+  (a, b) = (@from.cell, @to.cell)
+  (low_row, high_row) = (min(a.row, b.row), max(a.row, b.row))
+  for column in min(a.column, b.column)..=max(a.column, b.column) {
+    (low, high) = @span_in(column, grid)
+    first = (low - clearance).round().to_int_clamped(low_row, high_row)
+    last = (high + clearance).round().to_int_clamped(low_row, high_row)
+    for row in first..=last {
+      index = grid.index(Cell(column, row)) else return false
+      if speeds[index] == 0.0 { return false }
+    }
+  }
+
+  true
+}
+
+// Returns the least and greatest y of the leg's part in a column, in cells.
+fn Leg.span_in(self, column: Int, grid: Grid) -> (F64, F64) {
+  (from_x, to_x) = (@from.x / grid.dx - F64(column), @to.x / grid.dx - F64(column))
+  (from_y, to_y) = (@from.y / grid.dy, @to.y / grid.dy)
+  (enters, leaves) = routing.part_within(from_x, to_x, 0.5 + clearance)
+  (a, b) = (from_y + enters * (to_y - from_y), from_y + leaves * (to_y - from_y))
+  (min(a, b), max(a, b))
+}
