@@ -16,6 +16,7 @@ import ./src/problems
 import ./src/rays { Origin }
 import ./src/routing
 import ./src/sampling
+import ./src/shortening { Terms }
 
 pub type Cell = grids.Cell
 pub type Grid = grids.Grid
@@ -297,6 +298,27 @@ fn Arrivals.route_from(self, cell: Cell, position: Position) -> List<Waypoint>? 
   proof grids.all_neighbors_are_beside(@front.grid)
 
   routing.route(@front, @owners, try @settled_index(cell), position)
+}
+
+// Returns some of the waypoints of `route`, with the first and the last. Each one that's left out
+// is within `tolerance` of the straight leg that replaces it, and no leg touches a cell with zero
+// speed. The tolerance is a distance, which may be zero or infinite. Returns none if the cell is
+// unreached.
+pub fn Arrivals.short_route(self, cell: Cell, tolerance: F64) -> List<Waypoint>? fails Problem {
+  terms = @terms(tolerance)
+  shortening.shorten(try @route(cell), terms)
+}
+
+// Does the same for the route that starts at exactly this position.
+pub fn Arrivals.short_route_at(self, position: Position, tolerance: F64) -> List<Waypoint>?
+    fails Problem {
+  terms = @terms(tolerance)
+  shortening.shorten(try @route_at(position), terms)
+}
+
+fn Arrivals.terms(self, tolerance: F64) -> Terms fails Problem {
+  if not (tolerance >= 0.0) { fail :bad_tolerance }
+  Terms { grid: @front.grid, speeds: @speeds, tolerance }
 }
 
 // Lists the distance from each cell's center to a shape's outline, negative inside the shape.

@@ -12,6 +12,7 @@ pub type Problem =
   | bad_start(Size)
   | bad_limit
   | overflow(Cell)
+  | bad_tolerance
 
 pub Problem is Shown {
   fn text(self) -> Text {
@@ -26,6 +27,7 @@ pub Problem is Shown {
       :bad_start(position) => "the start time of source {position} isn't finite"
       :bad_limit => "the limit isn't a number"
       :overflow(cell) => "the result at {cell} is too large for an F64"
+      :bad_tolerance => "the tolerance is negative or isn't a number"
     }
   }
 }

@@ -1,0 +1,56 @@
+// Leaves out the waypoints that a traveler can do without.
+//
+// Each leg goes about as far along the route as it can, which takes n log n steps in all. Splitting
+// at the farthest waypoint, as is more usual, takes n squared on a route that winds to and fro.
+
+import ./grids { Grid }
+import ./legs { Leg }
+import ./routing { Waypoint }
+
+// What a leg has to satisfy if it's to replace some waypoints.
+pub data Terms { grid: Grid, speeds: [F64], tolerance: F64 } where speeds.size == grid.cell_count
+
+pub fn shorten(route: [Waypoint], terms: Terms) -> List<Waypoint> {
+  require route.size > 0
+
+  stops(route, terms).map(at => route[at])
+}
+
+// Lists the indexes of the waypoints to keep.
+fn stops(route: [Waypoint], terms: Terms) -> List<Size> {
+  require route.size > 0
+
+  // A part of a nearly straight route can stray farther from its own leg than the whole does.
+  last = route.size - 1
+  if last > 0 and can_skip(route, 0, last, terms) { return [0, last] }
+
+  var kept: List<Size> = [0], start: Size = 0
+  while start < last {
+    start = leg_end(route, start, terms)
+    kept.push(start)
+  }
+
+  kept
+}
+
+// Doubles a leg until it goes too far, and then halves the difference.
+fn leg_end(route: [Waypoint], start: Size, terms: Terms) -> Size {
+  require start < route.size - 1
+
+  var good = start + 1, bad = route.size
+  while good + 1 < bad {
+    end = if bad == route.size { min(2 * good - start, bad - 1) } else { (good + bad) / 2 }
+    if can_skip(route, start, end, terms) { good = end } else { bad = end }
+  }
+
+  good
+}
+
+// Returns whether one leg can replace all the waypoints between two others.
+fn can_skip(route: [Waypoint], start: Size, end: Size, terms: Terms) -> Bool {
+  require start < end < route.size
+
+  leg = Leg(route[start], route[end])
+  route[start + 1..end].all(point => leg.distance_to(point.position()) <= terms.tolerance)
+    and leg.is_open(terms.grid, terms.speeds)
+}
