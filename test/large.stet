@@ -12,15 +12,21 @@ fn main() {
   cross_even_ground(grid)
   cross_even_ground(Grid(side, side, dy: 0.05))
   measure_a_circle(grid)
+  shorten_a_corridor()
+  shorten_a_winding_route(grid)
+  shorten_a_winding_route(Grid(5, 200_001))
 }
 
 // The maze is one corridor, which runs along every other row.
-fn cross_a_maze(grid: Grid) {
-  speeds = grid.map(cell => {
-    gap = if cell.row % 4 == 1 { side - 1 } else { 0 }
+fn maze(grid: Grid) -> List<F64> {
+  grid.map(cell => {
+    gap = if cell.row % 4 == 1 { grid.columns - 1 } else { 0 }
     if cell.row % 2 == 0 or cell.column == gap { 1.0 } else { 0.0 }
   })
+}
 
+fn cross_a_maze(grid: Grid) {
+  speeds = maze(grid)
   length = speeds.count(speed => speed > 0.0)
   arrivals = fronts.march(grid, speeds, [Source { cell: Cell(0, 0), label: 7 }])
   end = Cell(side - 1, side - 1)
@@ -91,5 +97,31 @@ fn measure_a_circle(grid: Grid) {
   exact = grid.map(cell => F64(cell.column - 500).hypot(F64(cell.row - 500)) - 300.5)
   for index, distance in fronts.signed_distances(grid, exact) {
     if not ((distance - exact[index]).abs() < 1.5) { panic("a distance is too far from the truth") }
+  }
+}
+
+fn shorten_a_corridor() {
+  grid = Grid(200_000, 1)
+  start = Clock.monotonic()
+  arrivals = fronts.march(grid, grid.map(_ => 1.0), [Source { cell: Cell(0, 0) }])
+  route = arrivals.short_route(Cell(199_999, 0), 0.001)
+  if Clock.monotonic() - start >= 1s { panic("a straight route took too long to shorten") }
+  if route?.size != 2 { panic("a straight route isn't one leg") }
+}
+
+// Each wall takes two turns to get around. A method that's quadratic in the turns would take
+// minutes on a narrow maze, where this takes about a tenth of a second.
+fn shorten_a_winding_route(grid: Grid) {
+  arrivals = fronts.march(grid, maze(grid), [Source { cell: Cell(0, 0) }])
+  walls = grid.rows / 2
+  for tolerance in [1.0, F64.infinity()] {
+    start = Clock.monotonic()
+    route = arrivals.short_route(Cell(grid.columns - 1, grid.rows - 1), tolerance)
+    if Clock.monotonic() - start >= 5s { panic("a winding route took too long to shorten") }
+    count = route?.size else panic("the maze's end has no short route")
+    if count < walls { panic("a short route cuts through the maze") }
+    if count > 2 * walls + 2 {
+      panic("a short route has more waypoints than the maze has turns")
+    }
   }
 }
