@@ -6,10 +6,11 @@ pub module
 must not panic
 must terminate
 
-part proved, proved_accurate, proved_positions
+part proved, proved_accurate, proved_positions, proved_short_routes
 
 import ./src/grids
 import ./src/labeling { Label }
+import ./src/legs { Leg }
 import ./src/marching { Front, Seed }
 import ./src/outlines
 import ./src/problems
@@ -305,6 +306,12 @@ fn Arrivals.route_from(self, cell: Cell, position: Position) -> List<Waypoint>? 
 // speed. The tolerance is a distance, which may be zero or infinite. Returns none if the cell is
 // unreached.
 pub fn Arrivals.short_route(self, cell: Cell, tolerance: F64) -> List<Waypoint>? fails Problem {
+  claim if tolerance < 0.0 or tolerance.is_nan() {
+    fails :bad_tolerance
+  } else {
+    succeeds and @is_short_route(result, @route(cell), tolerance)
+  }
+
   terms = @terms(tolerance)
   shortening.shorten(try @route(cell), terms)
 }
@@ -312,6 +319,12 @@ pub fn Arrivals.short_route(self, cell: Cell, tolerance: F64) -> List<Waypoint>?
 // Does the same for the route that starts at exactly this position.
 pub fn Arrivals.short_route_at(self, position: Position, tolerance: F64) -> List<Waypoint>?
     fails Problem {
+  claim if tolerance < 0.0 or tolerance.is_nan() {
+    fails :bad_tolerance
+  } else {
+    succeeds and @is_short_route(result, @route_at(position), tolerance)
+  }
+
   terms = @terms(tolerance)
   shortening.shorten(try @route_at(position), terms)
 }

@@ -3,6 +3,8 @@
 // Each leg goes about as far along the route as it can, which takes n log n steps in all. Splitting
 // at the farthest waypoint, as is more usual, takes n squared on a route that winds to and fro.
 
+part shortening_rules
+
 import ./grids { Grid }
 import ./legs { Leg }
 import ./routing { Waypoint }
@@ -12,6 +14,7 @@ pub data Terms { grid: Grid, speeds: [F64], tolerance: F64 } where speeds.size =
 
 pub fn shorten(route: [Waypoint], terms: Terms) -> List<Waypoint> {
   require route.size > 0
+  claim is_shortened(result, route, terms)
 
   stops(route, terms).map(at => route[at])
 }
@@ -19,6 +22,8 @@ pub fn shorten(route: [Waypoint], terms: Terms) -> List<Waypoint> {
 // Lists the indexes of the waypoints to keep.
 fn stops(route: [Waypoint], terms: Terms) -> List<Size> {
   require route.size > 0
+  claim are_stops(result, route, terms) and result[result.size - 1] == route.size - 1
+  claim if route.size > 1 and terms.allow_leg(route, 0, route.size - 1) { result.size == 2 }
 
   // A part of a nearly straight route can stray farther from its own leg than the whole does.
   last = route.size - 1
@@ -26,6 +31,9 @@ fn stops(route: [Waypoint], terms: Terms) -> List<Size> {
 
   var kept: List<Size> = [0], start: Size = 0
   while start < last {
+    invariant are_stops(kept, route, terms) and kept[kept.size - 1] == start
+    decreases last - start
+
     start = leg_end(route, start, terms)
     kept.push(start)
   }
@@ -36,9 +44,13 @@ fn stops(route: [Waypoint], terms: Terms) -> List<Size> {
 // Doubles a leg until it goes too far, and then halves the difference.
 fn leg_end(route: [Waypoint], start: Size, terms: Terms) -> Size {
   require start < route.size - 1
+  claim terms.allow_leg(route, start, result)
 
   var good = start + 1, bad = route.size
   while good + 1 < bad {
+    invariant terms.allow_leg(route, start, good) and good < bad <= route.size
+    decreases bad - good
+
     end = if bad == route.size { min(2 * good - start, bad - 1) } else { (good + bad) / 2 }
     if can_skip(route, start, end, terms) { good = end } else { bad = end }
   }
@@ -49,6 +61,7 @@ fn leg_end(route: [Waypoint], start: Size, terms: Terms) -> Size {
 // Returns whether one leg can replace all the waypoints between two others.
 fn can_skip(route: [Waypoint], start: Size, end: Size, terms: Terms) -> Bool {
   require start < end < route.size
+  claim if end > start + 1 { result == terms.allow_leg(route, start, end) }
 
   leg = Leg(route[start], route[end])
   route[start + 1..end].all(point => leg.distance_to(point.position()) <= terms.tolerance)
