@@ -15,6 +15,7 @@ pub data Terms { grid: Grid, speeds: [F64], tolerance: F64 } where speeds.size =
 pub fn shorten(route: [Waypoint], terms: Terms) -> List<Waypoint> {
   require route.size > 0
   claim is_shortened(result, route, terms)
+  claim if route.size > 1 and terms.allow_leg(route, 0, route.size - 1) { result.size == 2 }
 
   stops(route, terms).map(at => route[at])
 }
