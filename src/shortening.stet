@@ -47,9 +47,13 @@ fn leg_end(route: [Waypoint], start: Size, terms: Terms) -> Size {
   require start < route.size - 1
   claim terms.allow_leg(route, start, result)
 
+  // An importer's build needs this said plainly, to see that `stops` ends.
+  claim start < result < route.size
+
   var good = start + 1, bad = route.size
   while good + 1 < bad {
-    invariant terms.allow_leg(route, start, good) and good < bad <= route.size
+    invariant start < good < bad <= route.size
+    invariant terms.allow_leg(route, start, good)
     decreases bad - good
 
     end = if bad == route.size { min(2 * good - start, bad - 1) } else { (good + bad) / 2 }
