@@ -59,6 +59,29 @@ fn main() {
 Choose `accurate_march` if your sources are off center, or if an error of a cell or two matters, as
 it does on a short trip. `march` is faster and needs less memory, and does well on long trips.
 
+A route has a waypoint in every cell that it crosses. For a traveler or a navigator, ask for a short
+one, and say how far it may stray, in the same units as the spacings.
+
+```stet
+import local/fronts { Grid, PointSource, Position }
+
+fn main() {
+  // Travel is faster in the higher rows, so the way back is a curve of 85 waypoints.
+  grid = Grid(101, 101)
+  speeds = grid.map(cell => 1.0 + 0.05 * F64(cell.row))
+  arrivals = fronts.accurate_march(grid, speeds, [PointSource { position: Position(20.3, 10.4) }])
+
+  if arrivals.short_route_at(Position(80.2, 10.3), tolerance: 0.5) is some(route) {
+    Console.print("{route.size} waypoints will do")
+    for point in route { Console.print("{point.x.to_fixed(2)} {point.y.to_fixed(2)}") }
+  }
+}
+```
+
+The traveler goes straight from each waypoint to the next. Those legs never cross a cell with zero
+speed, even if the tolerance is infinite. They can cut across slow ground as far as the tolerance
+allows, so a large one can make the trip take longer than its arrival time says.
+
 demo/main.stet draws a map. Build it with `stet build demo/main.stet -o tmp/demo`.
 
 | Call | What it gives |
@@ -73,6 +96,7 @@ demo/main.stet draws a map. Build it with `stet build demo/main.stet -o tmp/demo
 | `arrivals.order()` | The cells that were reached, as they were settled. |
 | `arrivals.route(cell)` | A waypoint in each cell on the way back to the source, or `none`. Within one cell, it's a straight line. |
 | `arrivals.time_at(position)`, `label_at`, `route_at` | The same for a position, or `none` if its cell is unreached. Its time can be a little past the limit. |
+| `arrivals.short_route(cell, tolerance)`, `short_route_at` | Some of the route's waypoints, with both ends, or `none`. Each one that's left out is within `tolerance` of the leg that replaces it. A tolerance that's negative or not a number fails with `:bad_tolerance`. |
 | `signed_distances(grid, levels, limit)` | Each cell's distance from where `levels` crosses zero, with its level's sign. It's infinite past `limit`, or if there's no outline. |
 
 A position belongs to the cell with the nearest center, and on a border to the higher column or row.
@@ -121,6 +145,9 @@ A plain march of a million cells takes about 0.2 s, and of a hundred million abo
 accurate one takes about one and a half times as long, and 100 bytes a cell. A front that's millions
 of cells long takes up to four times as long. bench/main.stet measures this.
 
+A short route takes up to twice as long as the full one: about 0.04 s for 200,000 waypoints, and
+10 s for 25 million that wind through a maze.
+
 ## What's proved
 These hold for every input and both marches, with floating-point rounding taken into account. In the
 plain march, a source is due when it starts. The claims are in fronts.stet, proved*.stet and
@@ -154,6 +181,15 @@ src/grids.stet.
 - Each waypoint between the ends is in the cell that it names, or on that cell's border.
 - The route ends exactly at a source with that label, whose cell was reached just as it was due.
 
+**Short routes**
+- There's one exactly when there's a full route. It's some of that route's waypoints, unchanged and
+  in order, and starts and ends exactly where that does.
+- Each waypoint that's left out is within the tolerance of the leg that replaces it, as the package
+  measures that. Each such leg has also passed the package's check for walls. The measure and the
+  check are only tested.
+- A tolerance is refused exactly if it's negative or not a number, wherever the start is.
+- A limit doesn't change the short route from a position that's reached.
+
 **Signed distances**
 - A distance is never positive where the level is negative, or negative where it isn't.
 - Within the limit, it's zero where the level is zero, and no larger than the way to any zero
@@ -185,6 +221,10 @@ supposes that a step of the march returns, which `stet prove` lists as assumed.
   against each source marching alone.
 - That labels have no effect on times.
 - That routes are smooth and nearly shortest, and stay clear of a wall's very edge.
+- That the distance to a leg is to its nearest point, and that a short route's legs keep off cells
+  with zero speed, both against separate geometry.
+- That short routes are short. On sample ground without walls, they have at most a quarter more
+  waypoints in all than the fewest possible.
 - The sizes of signed distances beyond the bounds above, against exact shapes and a plain search of
   the whole outline. Nothing proves that a distance isn't too small.
 - That an overflow is only reported if there is one, and at the right cell.

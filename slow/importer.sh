@@ -25,3 +25,4 @@ check_example() {
 
 check_example 1 'source 1 arrives at 9.6'
 check_example 2 'station 1 arrives at 7.00'
+check_example 3 '6 waypoints will do'
