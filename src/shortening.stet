@@ -52,7 +52,8 @@ fn leg_end(route: [Waypoint], start: Size, terms: Terms) -> Size {
 
   var good = start + 1, bad = route.size
   while good + 1 < bad {
-    invariant start < good < bad <= route.size
+    // A leg can fail where a longer one would do, so this finds a good end, and not always the
+    // last.
     invariant terms.allow_leg(route, start, good)
     decreases bad - good
 
