@@ -69,9 +69,8 @@ walk there, at that cell's speed. In the plain march, that's just its start.
   waypoints, or just one if it starts at the source.
 - A short route is just its two ends whenever that one leg will do. Otherwise it needn't have the
   fewest waypoints, and a larger tolerance doesn't always give fewer.
-- A leg that leaves out waypoints doesn't graze a wall's corner: it passes at least a
-  hundred-thousandth of a cell away. It may start on a wall's edge, or run along one, where that
-  edge belongs to open cells.
+- A leg that leaves out waypoints keeps a hundred-thousandth of a cell clear of the walls in the
+  columns and rows that it spans. It may start on the edge of any other wall, or run along it.
 - A tolerance of -0.0 is zero. At zero, only rounding decides whether a waypoint on a slanting line
   is left out.
 - A signed distance is measured from the outline of a shape that the user gives, negative inside,

@@ -145,8 +145,8 @@ A plain march of a million cells takes about 0.2 s, and of a hundred million abo
 accurate one takes about one and a half times as long, and 100 bytes a cell. A front that's millions
 of cells long takes up to four times as long. bench/main.stet measures this.
 
-A short route takes up to twice as long as the full one: about 0.04 s for 200,000 waypoints, and
-10 s for 25 million that wind through a maze.
+Finding a short route takes up to about twice as long as tracing the full one: 0.04 s for 200,000
+waypoints, and 10 s for 25 million that wind through a maze.
 
 ## What's proved
 These hold for every input and both marches, with floating-point rounding taken into account. In the
