@@ -10,7 +10,6 @@ part proved, proved_accurate, proved_positions, proved_short_routes
 
 import ./src/grids
 import ./src/labeling { Label }
-import ./src/legs { Leg }
 import ./src/marching { Front, Seed }
 import ./src/outlines
 import ./src/problems
