@@ -80,7 +80,8 @@ fn main() {
 
 The traveler goes straight from each waypoint to the next. Those legs never cross a cell with zero
 speed, even if the tolerance is infinite. They can cut across slow ground as far as the tolerance
-allows, so a large one can make the trip take longer than its arrival time says.
+allows. Where a route skirts slow ground, even a twentieth of a cell can make the trip take many
+times longer than its arrival time says.
 
 demo/main.stet draws a map. Build it with `stet build demo/main.stet -o tmp/demo`.
 
@@ -136,7 +137,8 @@ cells a side, with cells from square to a hundred times as long as wide:
 The error behind a wall grows slowly with distance, as the plain march's does. Just past a slow
 strip that touches the source, a time can be half a crossing early. Among some 20 sources on uneven
 or walled ground, 400 cells a side, a time was from 1.2 crossings earlier to one later than the
-first source's alone, and a cell's source was up to 2.1 behind the first.
+first source's alone, and a cell's source was up to 2.1 behind the first. Near a long wall, it can be
+far more, which is a bug ([REVIEWS.md](REVIEWS.md)).
 
 Count start times from somewhere near zero, and not from 1970. Each step is rounded to the precision
 of the time that it's added to, so a large start can swamp a short step.
@@ -149,23 +151,30 @@ Finding a short route takes up to about twice as long as tracing the full one: 0
 waypoints, and 10 s for 25 million that wind through a maze.
 
 ## What's proved
-These hold for every input and both marches, with floating-point rounding taken into account. In the
-plain march, a source is due when it starts. The claims are in fronts.stet, proved*.stet and
-src/grids.stet.
+These hold for every input and both marches, with floating-point rounding taken into account. The
+claims are in fronts.stet, proved*.stet and src/grids.stet.
+
+They don't say that a time is near the true one, or that a label and its route belong to the first
+source to arrive. The accurate march has a known bug in each ([REVIEWS.md](REVIEWS.md)).
+
+A source is *due* at its start time, plus the straight walk to its cell's center in the accurate
+march. The proofs go by the package's own answers for how long a walk is, and for which cell a
+position or a source is in, if any. Those answers are only tested.
 
 **Times**
 - Cells are settled once each, in nondecreasing time.
 - A cell with zero speed is never reached, and nor is one that's cut off from every source. With no
   limit, every other cell is reached.
-- A source that's due within the limit is reached no later than that.
+- A source's cell is reached no later than the source is due, if that's within the limit.
 - An open cell is reached no later than by a straight step from a neighbor, if that's within the
   limit. The step is at the entered cell's speed, or in the accurate march at the slower cell's.
-- Every reached cell has the label of a source that was due by then, and no other has a label.
-- A source claims its own cell if that's reached just as it's due. Of several, the first does.
+- Every reached cell has the label of a source that was due by then. An unreached one has none.
+- A source claims its own cell if that's reached just as it's due. In a tie, the first in the
+  list does.
 
 **Positions**
-- A position has a time, a label and a route exactly when its cell was reached, and none if it isn't
-  finite. Its label is its cell's, and so is its time at the center.
+- A position has a time, a label and a route exactly when it's in a cell that was reached. It has
+  that cell's label, and at the center it has that cell's time.
 - No position is reached before a source with its label has started.
 - In a cell that its own source claims, an accurate time is the start plus the straight walk.
 
@@ -184,11 +193,11 @@ src/grids.stet.
 **Short routes**
 - There's one exactly when there's a full route. It's some of that route's waypoints, unchanged and
   in order, and starts and ends exactly where that does.
-- Each waypoint that's left out is within the tolerance of the leg that replaces it, as the package
-  measures that. Each such leg has also passed the package's check for walls. The measure and the
-  check are only tested.
+- Each waypoint that's left out is within the tolerance of the leg that replaces it, and that leg
+  keeps off cells with zero speed. Both go by the package's own geometry, which is only tested.
 - A tolerance is refused exactly if it's negative or not a number, wherever the start is.
-- A limit doesn't change the short route from a position that's reached.
+- A limit doesn't change the short route from a position that's reached. From a cell, that's only
+  tested.
 
 **Signed distances**
 - A distance is never positive where the level is negative, or negative where it isn't.
@@ -213,8 +222,7 @@ supposes that a step of the march returns, which `stet prove` lists as assumed.
   a front that's too fast, or one that only moves along the grid.
 - That accurate times are within a fifth of a crossing, and that a slow strip costs its whole
   crossing.
-- That `grid.cell_at` finds the nearest center, and `distance_to` the straight distance. The proofs
-  about positions go by their answers.
+- That `grid.cell_at` finds the nearest center, and `distance_to` the straight distance.
 - That a position's time is within the straight walk of its center's, and that in a plain source's
   own cell it's the start plus that walk.
 - That a label is that of the first source to arrive, against the exact borders on open ground, and
