@@ -1,6 +1,6 @@
-import fronts { Cell, Grid, Source, march }
+import fronts { Cell, Grid, Position, Source, accurate_march, march }
 import random
-import ./scenes { Method, Numbers, Scene }
+import ./scenes { Method, Numbers, Scene, is_near, source_at, walk }
 
 test "a head start moves the border, and an unreached cell has no label" {
   sources = [
@@ -72,6 +72,31 @@ test "far from a slanted row of sources, a cell goes to the one that it faces" {
   // This is straight out from source 15. Those on each side of it are a third of a cell farther.
   label = arrivals.label(Cell(150 - 7 * 19, 105 + 10 * 19)) else panic("open ground is all reached")
   expect 14 <= label <= 16
+}
+
+test "a source behind a wall doesn't take what another can see" {
+  (grid, wall_speed) = (Grid(101, 101), each(0.0, 0.01))
+  speeds = grid.map(cell => if cell.column == 50 and cell.row <= 60 { wall_speed } else { 1.0 })
+  (near, hidden) = (source_at(40.0, 10.0, label: 1), source_at(55.0, 30.0, label: 2))
+  arrivals = accurate_march(grid, speeds, each([near, hidden], [hidden, near]))
+
+  address = Position(5.0, 55.0)
+  expect arrivals.label_at(address) == 1 and is_near(arrivals.time_at(address), 57.01, 0.2)
+  route = arrivals.route_at(address) else panic("it's reached")
+  expect route.last()?.position() == near.position and walk(grid, speeds, route) < 58.0
+}
+
+test "one fast cell doesn't win its source a whole region" {
+  (middle, near, address, time) = each(
+    (50, source_at(77.0, 82.0, label: 2), Position(47.0, 100.0), 34.99),
+    (250, source_at(107.0, 132.0, label: 2), Position(20.0, 275.0), 167.39),
+  )
+
+  grid = Grid(2 * middle + 1, 2 * middle + 1)
+  speeds = grid.map(cell => if cell == Cell(middle, middle) { 2.0 } else { 1.0 })
+  arrivals = accurate_march(grid, speeds, [source_at(F64(middle), F64(middle), label: 1), near])
+  expect arrivals.label_at(address) == 2 and is_near(arrivals.time_at(address), time, 0.2)
+  expect arrivals.route_at(address)?.last()?.position() == near.position
 }
 
 // Returns the most that any cell's source is behind the first to arrive, by exact geometry. Each
