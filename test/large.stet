@@ -11,6 +11,13 @@ fn main() {
   cross_rough_ground(grid)
   cross_even_ground(grid)
   cross_even_ground(Grid(side, side, dy: 0.05))
+  divide_between_sources(grid, grid.map(cell => if cell.row == 500 { 3.0 } else { 1.0 }))
+  divide_between_sources(grid, grid.map(cell => if cell.column == 500 and cell.row <= 600 {
+    0.0
+  } else {
+    1.0
+  }))
+
   measure_a_circle(grid)
   shorten_a_corridor()
   shorten_a_winding_route(grid)
@@ -91,6 +98,26 @@ fn cross_even_ground(grid: Grid) {
 
 fn draw_position(edit rng: random.Rng, grid: Grid) -> Position {
   Position((F64(side) * rng.float() - 0.5) * grid.dx, (F64(side) * rng.float() - 0.5) * grid.dy)
+}
+
+// A border that drifts by a little in each cell would be far off by the edge of the grid.
+fn divide_between_sources(grid: Grid, speeds: [F64]) {
+  sources = [
+    PointSource { position: Position(400.0, 100.0), label: 0 },
+    PointSource { position: Position(550.0, 300.0), label: 1 },
+    PointSource { position: Position(810.0, 730.0), label: 2 },
+  ]
+
+  alone = sources.map(source => {
+    fronts.accurate_march(grid, speeds, [source]).times().map(time => time else F64.infinity())
+  })
+
+  for index, label in fronts.accurate_march(grid, speeds, sources).labels() {
+    claimed = alone[label else continue][index]
+    if alone.any(times => claimed - times[index] > 3.0) {
+      panic("a cell's source is far behind the first")
+    }
+  }
 }
 
 fn measure_a_circle(grid: Grid) {

@@ -84,6 +84,38 @@ pub fn Scene.crowded(seed: u32, ground: Ground, side: Size) -> Scene {
   Scene { grid, speeds, sources }
 }
 
+// One thing in the middle of otherwise even ground, so that some fronts meet it and others don't.
+pub type Landmark = fast_cell | road | hill | hollow | wall | disc
+
+fn Landmark.speed(self, cell: Cell) -> F64 {
+  radius = F64(cell.column - 50).hypot(F64(cell.row - 50))
+  match self {
+    :fast_cell => if radius == 0.0 { 2.0 } else { 1.0 }
+    :road => if cell.row == 50 { 3.0 } else { 1.0 }
+    :hill => 1.0 + 0.3 * (-radius * radius / 102.0).exp()
+    :hollow => 1.0 - 0.3 * (-radius * radius / 102.0).exp()
+    :wall => if cell.column == 50 and cell.row <= 60 { 0.0 } else { 1.0 }
+    :disc => if radius < 15.0 { 0.0 } else { 1.0 }
+  }
+}
+
+// The sources are anywhere, and the first is often in the middle. Each one's label is its position.
+pub fn Scene.around(seed: u32, landmark: Landmark) -> Scene {
+  var rng = random.new(seed)
+  grid = Grid(101, 101)
+  (count, latest) = if rng.chance(0.7) { (2, 0.0) } else { (rng.between(2, 5), 20.0) }
+  var sources = List<Source>()
+  while sources.size < count {
+    is_central = sources.is_empty() and rng.chance(0.7)
+    cell = if is_central { Cell(50, 50) } else { grid.cell(rng.below(grid.cell_count)) }
+    if landmark.speed(cell) > 0.0 {
+      sources.push(Source { cell, label: sources.size, start: latest * rng.float() })
+    }
+  }
+
+  Scene { grid, speeds: grid.map(cell => landmark.speed(cell)), sources }
+}
+
 // For the accurate march, moves each source to somewhere in its cell.
 pub fn Scene.using(self, method: Method, seed: u32) -> Scene {
   if method == :plain { return self }
@@ -192,7 +224,9 @@ pub fn walk(grid: Grid, speeds: [F64], route: [Waypoint]) -> F64 {
       for row in min(a.cell.row, b.cell.row)..=max(a.cell.row, b.cell.row) {
         y = part_in_line(a.y, b.y, row, grid.dy)
         (part, speed) = (min(x.1, y.1) - max(x.0, y.0), speeds[row * grid.columns + column])
-        if part > 0.0 { total += part * ((b.x - a.x) / speed).hypot((b.y - a.y) / speed) }
+        if part > 0.0 {
+          total += part * ((b.x - a.x) / speed).hypot((b.y - a.y) / speed)
+        }
       }
     }
   }
@@ -200,7 +234,8 @@ pub fn walk(grid: Grid, speeds: [F64], route: [Waypoint]) -> F64 {
   total
 }
 
-// Returns the first and last parts of the way between two coordinates that are in a column or a row.
+// Returns the first and last parts of the way between two coordinates that are in a column or a
+// row.
 fn part_in_line(from: F64, to: F64, line: Int, spacing: F64) -> (F64, F64) {
   if from == to { return (0.0, 1.0) }
   low = ((F64(line) - 0.5) * spacing - from) / (to - from)
