@@ -33,6 +33,8 @@ walk there, at that cell's speed. In the plain march, that's just its start.
 13. A short route starts and ends exactly where the full one does.
 14. No waypoint that a short route leaves out is farther than the tolerance from the leg that
     replaces it, apart from rounding.
+15. A position's time, label and route all belong to the source that gets there first, or nearly
+    ties.
 
 ## Other rules
 - A grid has two dimensions, with one spacing for each. It may have no cells, and a march no
@@ -43,6 +45,8 @@ walk there, at that cell's speed. In the plain march, that's just its start.
   crossing.
 - With several sources, rule 10 holds wherever the second to arrive is three crossings behind or
   more.
+- In rule 15, a near tie is within three crossings, going by each source marching alone. A crossing
+  is at the speed of the ground where the fronts met, since a lead that's lost there stays lost.
 - A source that's off the grid, not finite or in a cell with zero speed is refused. A position that
   isn't finite is reported as off the grid.
 - Start times may be negative. A source claims nothing if the front gets to its cell strictly before

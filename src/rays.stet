@@ -181,14 +181,28 @@ fn Target.from_two(self, in_row: Neighbor, in_column: Neighbor, origins: [Origin
   first = by_row else return by_column
   second = by_column else return by_row
 
-  // The border between two sources follows the front, as in the plain march. But a source loses a
-  // cell that it couldn't have got to first even at its top speed, so even ground has exact
-  // borders.
+  // The border between two sources follows the front, as in the plain march, unless straight lines
+  // show that it has strayed.
   stake = labeling.contest(in_row.ray.stake(), in_column.ray.stake(), first.upwind.x_weight)
-  (winner, loser) = if stake.label == first.ray.origin { (first, second) } else { (second, first) }
+  (winner, loser, held) = if stake.label == first.ray.origin {
+    (first, second, in_column)
+  } else {
+    (second, first, in_row)
+  }
+
   soonest = origins[winner.ray.origin].time_at(@grid.center(@cell), winner.ray.top_speed)
-  if loser.time < soonest { return loser }
+  if @is_surely_before(soonest, loser.time, held, origins[held.ray.origin]) { return loser }
   Estimate { ..winner, ray: Ray { ..winner.ray, border: stake.border } }
+}
+
+// Says whether the front that holds a neighbor gets to the target before a moment. Its `time` there
+// mixes in its rival's, so it can be early, and going by that alone would push a border the same
+// way at every step. So the front also has to have come straight from its origin, which stops being
+// true once it takes a cell that it's late for.
+fn Target.is_surely_before(self, moment: F64, time: F64, held: Neighbor, origin: Origin) -> Bool {
+  slack = max_direct_delay * max(@grid.dx, @grid.dy) / held.ray.top_speed
+  time + slack < moment
+    and held.time <= origin.time_at(@center_of(held), held.ray.top_speed) + slack
 }
 
 fn Ray.stake(self) -> Stake { Stake { label: @origin, border: @border } }
@@ -276,4 +290,10 @@ fn Leg.is_measurable(self) -> Bool { @duration > 0.0 and @duration.is_finite() }
 
 fn Target.spacing(self, neighbor: Neighbor) -> F64 {
   if neighbor.is_in_row { @grid.dx } else { @grid.dy }
+}
+
+fn Target.center_of(self, neighbor: Neighbor) -> Position {
+  Position { x, y } = @grid.center(@cell)
+  shift = F64(neighbor.step) * @spacing(neighbor)
+  if neighbor.is_in_row { Position(x + shift, y) } else { Position(x, y + shift) }
 }
