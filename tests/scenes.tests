@@ -116,6 +116,13 @@ pub fn Scene.around(seed: u32, landmark: Landmark) -> Scene {
   Scene { grid, speeds: grid.map(cell => landmark.speed(cell)), sources }
 }
 
+// The one source is at the center of its cell.
+pub fn Scene.from_center(grid: Grid, speeds: [F64], cell: Cell, method: Method) -> Scene {
+  var scene = Scene { grid, speeds, sources: [Source { cell }] }
+  if method == :accurate { scene.positions = [grid.center(cell)] }
+  scene
+}
+
 // For the accurate march, moves each source to somewhere in its cell.
 pub fn Scene.using(self, method: Method, seed: u32) -> Scene {
   if method == :plain { return self }

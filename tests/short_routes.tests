@@ -1,5 +1,5 @@
 import fronts { Arrivals, Cell, Grid, Position, Source, Waypoint, accurate_march, march }
-import ./scenes { source_at }
+import ./scenes { Method, Scene, source_at, walk }
 
 test "a straight trip is just its two ends" {
   arrivals = open_ground()
@@ -77,6 +77,26 @@ test "a short route goes around a wall, however large the tolerance" {
   route = arrivals.short_route(Cell(100, 0), each(50.0, F64.infinity())) else panic("it's reached")
   expect 3 <= route.size <= 4
   for point in route[1..route.size - 1] { expect point.y > 39.5 }
+}
+
+test "a short route keeps out of slow ground that the full one skirts" {
+  grid = Grid(101, 101)
+  speeds = grid.map(cell => if 30 <= cell.column <= 70 and cell.row <= 50 { 0.01 } else { 1.0 })
+  arrivals = Scene.from_center(grid, speeds, Cell(10, 50), each(Method.all)).march()
+  for tolerance in [0.05, 0.5, F64.infinity()] {
+    route = arrivals.short_route(Cell(90, 50), tolerance) else panic("it's reached")
+    expect walk(grid, speeds, route) < 85.0 and route.size <= 8
+  }
+}
+
+test "a short route goes around a slow strip if the full one does" {
+  grid = Grid(21, 21)
+  speeds = grid.map(cell => if cell.column == 10 and cell.row <= 14 { 0.001 } else { 1.0 })
+  arrivals = Scene.from_center(grid, speeds, Cell(2, 2), each(Method.all)).march()
+  for tolerance in [0.5, F64.infinity()] {
+    route = arrivals.short_route(Cell(18, 2), tolerance) else panic("it's reached")
+    expect walk(grid, speeds, route) < 32.0 and route.size <= 8
+  }
 }
 
 fn open_ground(limit: F64 = F64.infinity()) -> Arrivals {
