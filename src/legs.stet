@@ -55,3 +55,42 @@ fn Leg.span_in(self, column: Int, grid: Grid) -> (F64, F64) {
   (a, b) = (from_y + enters * (to_y - from_y), from_y + leaves * (to_y - from_y))
   (min(a, b), max(a, b))
 }
+
+// Returns how long it takes to walk the leg, at the speed of each cell on the way.
+pub fn Leg.duration(self, grid: Grid, speeds: [F64]) -> F64 {
+  require speeds.size == grid.cell_count
+
+  longer = max((@to.x - @from.x).abs(), (@to.y - @from.y).abs())
+  if longer == 0.0 { return 0.0 }
+
+  end = @to.cell
+  var cell = @from.cell, done = 0.0, total = 0.0
+  loop {
+    decreases (end.column - cell.column).abs() + (end.row - cell.row).abs()
+
+    index = grid.index(cell) else return F64.infinity()
+    in_column = part_until_leaving(cell.column, end.column, @from.x, @to.x, grid.dx)
+    in_row = part_until_leaving(cell.row, end.row, @from.y, @to.y, grid.dy)
+    part = min(in_column, in_row)
+    if part > done { total += (part - done) * (longer / speeds[index]) }
+    if cell == end { break }
+
+    done = part
+    if cell.row == end.row or (cell.column != end.column and in_column < in_row) {
+      cell.column += if cell.column < end.column { 1 } else { -1 }
+    } else {
+      cell.row += if cell.row < end.row { 1 } else { -1 }
+    }
+  }
+
+  // The leg's length could overflow where its time doesn't.
+  (run, rise) = ((@to.x - @from.x) / longer, (@to.y - @from.y) / longer)
+  total * (run * run + rise * rise).sqrt()
+}
+
+// Returns how much of a leg is done when it leaves a column or a row, on its way to the `last`.
+fn part_until_leaving(line: Int, last: Int, from: F64, to: F64, spacing: F64) -> F64 {
+  if line == last { return 1.0 }
+  border = (F64(line) + if line < last { 0.5 } else { -0.5 }) * spacing
+  (border - from) / (to - from)
+}

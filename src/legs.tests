@@ -43,6 +43,26 @@ test "a leg may follow the edge of a wall, where that belongs to open cells" {
   expect leg.is_open(grid, speeds)
 }
 
+test "a leg is walked at the speed of each cell on the way, at any scale" {
+  scale = each(1.0, 1e-300, 4e307)
+  grid = Grid(3, 2, scale, 1.5 * scale)
+  speeds = [1.0, 0.5, 0.0, 0.0, 0.25, 0.125].map(speed => speed * scale)
+
+  // It's 2.5 long, and a quarter of it is in each open cell.
+  (a, b) = (Position(0.0, 0.0), Position(2.0 * scale, 1.5 * scale))
+  leg = each(leg_between(grid, a, b), leg_between(grid, b, a))
+  expect leg.duration(grid, speeds).is_near(2.5 / 4.0 * 15.0, 1e-12)
+  expect leg_between(grid, a, a).duration(grid, speeds) == 0.0
+}
+
+test "a leg pays nothing for a cell whose edge or corner it only touches" {
+  grid = Grid(2, 2)
+  along = leg_between(grid, Position(0.0, 0.5), Position(1.0, 0.5))
+  expect along.duration(grid, [1e-300, 1e-300, 1.0, 1.0]) == 1.0
+  diagonal = leg_between(grid, Position(1.0, 0.0), Position(0.0, 1.0))
+  expect diagonal.duration(grid, [1e-300, 1.0, 1.0, 1e-300]) == (2.0).sqrt()
+}
+
 // With ends on eighths of a cell, whole numbers say exactly which cells a leg touches.
 test "a leg is blocked by just the walls that it touches" (seed: u32) {
   var rng = random.new(seed)

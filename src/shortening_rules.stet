@@ -22,13 +22,23 @@ spec fn are_stops(kept: [Size], route: [Waypoint], terms: Terms) -> Bool {
     and every at in 1..kept.size { terms.allow_leg(route, kept[at - 1], kept[at]) }
 }
 
-// A leg is one of the route's own steps, or else it's open and near each waypoint that it replaces.
+// A leg is one of the route's own steps, or else it's open, near each waypoint that it replaces,
+// and at most 5% slower to walk than the steps between them.
 pub spec fn Terms.allow_leg(self, route: [Waypoint], start: Int, end: Int) -> Bool {
   if not (0 <= start < end < route.size) { return false }
 
   leg = Leg(route[start], route[end])
-  (end == start + 1 or leg.is_open(@grid, @speeds))
+  is_quick = leg.duration(@grid, @speeds) <= 1.05 * @time_along(route, start, end)
+  (end == start + 1 or (leg.is_open(@grid, @speeds) and is_quick))
     and every at in start + 1..end { leg.distance_to(route[at].position()) <= @tolerance }
+}
+
+// How long it takes to walk a route between two of its waypoints.
+spec fn Terms.time_along(self, route: [Waypoint], start: Int, end: Int) -> F64 {
+  decreases end
+
+  if not (0 <= start < end < route.size) { return 0.0 }
+  @time_along(route, start, end - 1) + Leg(route[end - 1], route[end]).duration(@grid, @speeds)
 }
 
 // The point is one of the route's, or is within the tolerance of one of its legs.

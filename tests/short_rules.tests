@@ -2,12 +2,12 @@
 
 import fronts { Arrivals, Position, Waypoint }
 import random
-import ./scenes { Ground, Method, Numbers, Scene, draw_position }
+import ./scenes { Ground, Method, Numbers, Scene, draw_position, walk }
 
 // These are in cells, by the larger spacing.
 const tolerances = [0.0, 1e-3, 0.1, 0.5, 3.0, F64.infinity()]
 
-test "a short route keeps near the full one, and off walls" (seed: u32, numbers: Numbers) {
+test "a short route is near the full one, open and nearly as quick" (seed: u32, numbers: Numbers) {
   scene = Scene(seed, numbers).using(each(Method.all), seed)
   check_short_routes(scene, scene.march(), seed)
 }
@@ -42,9 +42,9 @@ test "short routes have at most a quarter more waypoints than they need" {
     arrivals = scene.march()
     cell = arrivals.order().last() else panic("there's a source")
     route = arrivals.route(cell) else panic("a settled cell has a route")
-    for tolerance in [0.05, 0.5] {
+    for tolerance in [0.05, 0.5, F64.infinity()] {
       found += arrivals.short_route(cell, tolerance)?.size else panic("it has a short one too")
-      needed += fewest_waypoints(route, tolerance)
+      needed += fewest_waypoints(scene, route, tolerance)
     }
   }
 
@@ -70,7 +70,14 @@ fn check_legs(scene: Scene, full: [Waypoint], short: [Waypoint], tolerance: F64)
     expect stops[at - 1] < stops[at]
     expect straying(full[stops[at - 1]..stops[at] + 1], unit(scene)) <= tolerance + rounding
     expect not enters_a_wall(scene, short[at - 1], short[at])
+    expect is_quick(scene, full[stops[at - 1]..stops[at] + 1])
   }
+}
+
+// Says whether one leg takes at most 5% longer to walk than the part of a route that it replaces.
+fn is_quick(scene: Scene, part: [Waypoint]) -> Bool {
+  by_leg = walk(scene.grid, scene.speeds, [part[0], part[part.size - 1]])
+  by_leg <= (1.05 + 1e-9) * walk(scene.grid, scene.speeds, part) + 1e-320
 }
 
 fn unit(scene: Scene) -> F64 { max(scene.grid.dx, scene.grid.dy) }
@@ -112,11 +119,14 @@ fn enters_a_wall(scene: Scene, from: Waypoint, to: Waypoint) -> Bool {
 }
 
 // Tries every leg, on ground that has no walls.
-fn fewest_waypoints(route: [Waypoint], tolerance: F64) -> Int {
+fn fewest_waypoints(scene: Scene, route: [Waypoint], tolerance: F64) -> Int {
   var fewest = List.filled_by(route.size, at => Int(at) + 1)
   for end in 1..route.size {
     for start in 0..end {
-      if fewest[start] + 1 < fewest[end] and straying(route[start..end + 1], 1.0) <= tolerance {
+      part = route[start..end + 1]
+      if fewest[start] + 1 < fewest[end]
+          and straying(part, 1.0) <= tolerance
+          and is_quick(scene, part) {
         fewest[end] = fewest[start] + 1
       }
     }
