@@ -1,10 +1,7 @@
 # Notes
 
 ## Open questions
-- Should a short route also keep off slow ground? Rule 6 keeps it off walls, though its ticket
-  doesn't mention them. "Downhill" is taken to mean from one waypoint to the next, so a leg may cut
-  across slow cells, another label's or ones past the limit, as far as the tolerance allows. Asking
-  every cell under a leg to be downhill would keep most waypoints on rough ground.
+None.
 
 ## Rules that must always hold
 These are for both marches. A source is *due* at its cell's center at its start plus the straight
@@ -35,6 +32,9 @@ walk there, at that cell's speed. In the plain march, that's just its start.
     replaces it, apart from rounding.
 15. A position's time, label and route all belong to the source that gets there first, or nearly
     ties.
+16. A short route never takes over 5% longer to walk than the full one, apart from rounding. Nor does
+    any leg, against the part that it replaces. To *walk* a route is to go straight between its
+    waypoints, at the speed of each cell on the way.
 
 ## Other rules
 - A grid has two dimensions, with one spacing for each. It may have no cells, and a march no
@@ -75,6 +75,9 @@ walk there, at that cell's speed. In the plain march, that's just its start.
   fewest waypoints, and a larger tolerance doesn't always give fewer.
 - A leg that leaves out waypoints keeps a hundred-thousandth of a cell clear of the walls in the
   columns and rows that it spans. It may start on the edge of any other wall, or run along it.
+- "Downhill" is from one waypoint to the next, so a leg may cut across another label's cells, or
+  ones past the limit.
+- A leg along a border is walked at the speed of the cells that the border belongs to.
 - A tolerance of -0.0 is zero. At zero, only rounding decides whether a waypoint on a slanting line
   is left out.
 - A signed distance is measured from the outline of a shape that the user gives, negative inside,

@@ -41,6 +41,12 @@ spec fn Terms.time_along(self, route: [Waypoint], start: Int, end: Int) -> F64 {
   @time_along(route, start, end - 1) + Leg(route[end - 1], route[end]).duration(@grid, @speeds)
 }
 
+spec fn Terms.are_step_times(self, times: [F64], route: [Waypoint]) -> Bool {
+  times.size == route.size - 1 and every at, time in times {
+    identical(time, Leg(route[at], route[at + 1]).duration(@grid, @speeds))
+  }
+}
+
 // The point is one of the route's, or is within the tolerance of one of its legs.
 pub spec fn passes(route: [Waypoint], point: Waypoint, tolerance: F64) -> Bool {
   any at in 0..route.size {

@@ -29,7 +29,9 @@ test "a curve keeps more waypoints as the tolerance shrinks, in the spacings' un
   expect arrivals.route_at(start)?.size == 85
   expect arrivals.short_route_at(start, 0.5 * scale) is some(route) and 6 <= route.size <= 14
   expect arrivals.short_route_at(start, 0.05 * scale) is some(route) and 17 <= route.size <= 32
-  expect arrivals.short_route_at(start, F64.infinity())?.size == 2
+
+  // One straight leg would take 14% longer than the curve.
+  expect arrivals.short_route_at(start, F64.infinity())?.size == 3
 }
 
 test "a short route leads to the source that claims its start" {
