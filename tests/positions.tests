@@ -1,7 +1,7 @@
 // Answers at a position.
 
-import fronts { Cell, Grid, Position, Source, march }
-import ./scenes { Method, Numbers, Scene, is_near, positions_in }
+import fronts { Cell, Grid, Position, Source, accurate_march, march }
+import ./scenes { Method, Numbers, Scene, is_near, positions_in, source_at }
 
 test "a position's time allows for where in its cell it lies" {
   var scene = Scene { grid: Grid(5, 1), speeds: [1.0; 5], sources: [Source { cell: Cell(0, 0) }] }
@@ -45,6 +45,25 @@ test "a position waits for a source that starts as another's front goes by" {
   arrivals = march(grid, grid.map(_ => 1.0), sources)
   position = Position(0.04, 1.5)
   expect arrivals.label_at(position) == 1 and arrivals.time_at(position) == 1.9
+}
+
+test "the near corner of a slow cell is reached when the front gets there" {
+  grid = Grid(101, 101)
+  var speeds = grid.map(cell => if cell == Cell(50, 50) { 0.01 } else { 1.0 })
+  speeds[grid.cell_count - 1] = each(1.0, 100.0)
+  arrivals = accurate_march(grid, speeds, [source_at(25.0, 25.0)])
+  expect arrivals.time_at(Position(49.5, 49.5)) is some(time) and 33.6 <= time <= 40.0
+  expect arrivals.time_at(Position(49.6, 49.6)) is some(time) and 33.7 <= time <= 55.0
+}
+
+test "no position in a slow disc is much earlier than its straight distance" {
+  (grid, middle, source) = (Grid(101, 101), Position(50.0, 50.0), source_at(10.4, 20.4))
+  speeds = grid.map(cell => if grid.center(cell).distance_to(middle) < 15.0 { 0.01 } else { 1.0 })
+  arrivals = accurate_march(grid, speeds, [source])
+  for position in grid.map(cell => positions_in(grid, cell)).join([]) {
+    soonest = source.position.distance_to(position) - 1.0
+    expect arrivals.time_at(position) is some(time) and time >= soonest
+  }
 }
 
 test "a position is reached with its cell, and after its source" (seed: u32, numbers: Numbers) {
