@@ -1,6 +1,7 @@
 // Answers at a position.
 
 import fronts { Cell, Grid, Position, Source, accurate_march, march }
+import random
 import ./scenes { Method, Numbers, Scene, is_near, positions_in, source_at }
 
 test "a position's time allows for where in its cell it lies" {
@@ -63,6 +64,37 @@ test "no position in a slow disc is much earlier than its straight distance" {
   for position in grid.map(cell => positions_in(grid, cell)).join([]) {
     soonest = source.position.distance_to(position) - 1.0
     expect arrivals.time_at(position) is some(time) and time >= soonest
+  }
+}
+
+test "however slow its cell, no position is over a crossing early for open ground" (seed: u32) {
+  var rng = random.new(seed)
+  grid = Grid(16, 16, 1.0, each(1.0, 0.3, 20.0))
+  (share, slowest) = (rng.float(), [0.5, 0.01, 1e-9][rng.below(3)])
+
+  // Past the wall, the straight distance from the source is far too soon.
+  (wall, gap) = (8, rng.below(grid.rows))
+  speeds = grid.map(cell => {
+    slow = if rng.chance(0.7) { slowest } else { slowest.pow(rng.float()) }
+    if cell.column == wall and cell.row < gap {
+      0.0
+    } else if rng.chance(share) {
+      slow
+    } else {
+      1.0
+    }
+  })
+
+  sources = [Source { cell: Cell(rng.below(wall), rng.below(gap + 1)) }]
+  scene = Scene { grid, speeds, sources }.using(each(Method.all), seed)
+  (arrivals, from, gap_y) = (scene.march(), scene.points()[0].position, (F64(gap) - 0.5) * grid.dy)
+  for cell in arrivals.order() {
+    for to in positions_in(grid, cell) {
+      // A trip up to the gap and back is at least as long as one to its end's mirror image.
+      y = if cell.column > wall { gap_y + (to.y - gap_y).abs() } else { to.y }
+      soonest = from.distance_to(Position(to.x, y)) - max(grid.dx, grid.dy)
+      expect arrivals.time_at(to) is some(time) and time >= soonest
+    }
   }
 }
 
