@@ -69,6 +69,9 @@ walk there, at that cell's speed. In the plain march, that's just its start.
 - A position's time differs from its cell's by at most the straight walk from the center, even if
   that's past the limit. In a cell that its own source claims, it's the start plus the straight walk
   from the source.
+- A position isn't reached before the front could have got into its cell, give or take one crossing
+  of the faster ground that it came over. Deeper in a slow cell, it can be off by a part of that
+  cell's own crossing.
 - A position's route starts exactly there. Within one cell, it's a straight line between two
   waypoints, or just one if it starts at the source.
 - A short route is just its two ends whenever that one leg will do. Otherwise it needn't have the

@@ -207,7 +207,7 @@ pub fn Arrivals.time(self, cell: Cell) -> F64? { @front.time(try @front.grid.ind
 // past the limit.
 pub fn Arrivals.time_at(self, position: Position) -> F64? {
   index = try @settled_index(try @front.grid.cell_at(position))
-  sampling.time(@front, index, @speeds[index], position)
+  sampling.time(@front, @speeds, index, position)
 }
 
 fn Arrivals.settled_index(self, cell: Cell) -> Size? {

@@ -10,26 +10,62 @@ import ./labeling { Label }
 import ./marching { Front, Seed }
 import ./stencils { is_positive }
 
-// Returns when the front got to a position in a settled cell, whose speed is `speed`.
-pub fn time(front: Front, index: Size, speed: F64, position: Position) -> F64 {
+// Returns when the front got to a position in a settled cell.
+pub fn time(front: Front, speeds: [F64], index: Size, position: Position) -> F64 {
+  require speeds.size == front.grid.cell_count
   proved require front.is_traceable() and front.has_settled(index)
 
-  at_center = front.settled_time(index)
+  (at_center, speed) = (front.settled_time(index), speeds[index])
   center = front.grid.center(front.grid.cell(index))
   if position == center { return at_center }
   if front.upwind(index).is_start() { return front.origin(index).time_at(position, speed) }
 
   walk = center.distance_to(position) / speed
   if front.is_accurate() {
-    origin = front.origin(index)
-    farther = front.ray(index).distance_past(origin, center, speed, position)
-    return max(within(walk, at_center, at_center + farther / speed), origin.start)
+    var estimate = carried_on(front, index, speed, position)
+    if soonest(front, speeds, index, position) is some(bound) and bound > estimate {
+      estimate = bound
+    }
+
+    return max(within(walk, at_center, estimate), front.origin(index).start)
   }
 
   held_back(front, index, within(walk, at_center, at_center + rise(front, index, center, position)))
 }
 
-// An estimate can only be out of this range if it rounded or overflowed.
+// Returns when an accurate front would get to a position if it went on from a cell at `speed`.
+fn carried_on(front: Front, index: Size, speed: F64, position: Position) -> F64 {
+  proved require front.is_accurate() and front.has_settled(index)
+
+  origin = front.origin(index)
+  if front.upwind(index).is_start() { return origin.time_at(position, speed) }
+
+  center = front.grid.center(front.grid.cell(index))
+  farther = front.ray(index).distance_past(origin, center, speed, position)
+  front.settled_time(index) + farther / speed
+}
+
+// If a cell slowed an accurate front, returns when that would otherwise have got to a position in
+// it. Working back from a slow cell's center can be off by a part of its own crossing, which may be
+// longer than the whole trip there.
+fn soonest(front: Front, speeds: [F64], index: Size, position: Position) -> F64? {
+  require speeds.size == front.grid.cell_count
+  proved require front.is_accurate() and front.is_traceable() and front.has_settled(index)
+
+  (upwind, speed) = (front.upwind(index), speeds[index])
+  (in_row, in_column) = (index + upwind.x, index + upwind.y * front.grid.columns)
+  if max(speeds[in_row], speeds[in_column]) <= speed { return none }
+
+  by_row = carried_on(front, in_row, max(speeds[in_row], speed), position)
+  by_column = carried_on(front, in_column, max(speeds[in_column], speed), position)
+  match (upwind.x, upwind.y) {
+    (_, 0) => by_row
+    (0, _) => by_column
+    else => min(by_row, by_column)
+  }
+}
+
+// A position's time differs from its center's by at most the walk between them.
 fn within(walk: F64, at_center: F64, estimate: F64) -> F64 {
   if estimate.is_nan() { at_center } else { estimate.clamp(at_center - walk, at_center + walk) }
 }

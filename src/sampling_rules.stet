@@ -30,13 +30,14 @@ pub proof fn plain_label_has_started(
   seeds: [Seed],
   labels: [Label],
   owners: [Int],
+  speeds: [F64],
   index: Size,
-  speed: F64,
   position: Position,
 ) {
+  require speeds.size == front.grid.cell_count
   require not front.is_accurate() and is_labeled(front, seeds, labels, owners)
-  require front.has_settled(index) and is_positive(speed) and position.is_finite()
-  claim has_started(seeds, labels, owners[index], time(front, index, speed, position))
+  require front.has_settled(index) and is_positive(speeds[index]) and position.is_finite()
+  claim has_started(seeds, labels, owners[index], time(front, speeds, index, position))
 
   labeling.label_has_started(front, seeds, labels, owners, index)
   prove every estimate: F64 {
@@ -88,13 +89,13 @@ spec fn has_started(seeds: [Seed], labels: [Label], label: Int, moment: F64) -> 
 pub proof fn time_is_kept(
   partial: Front,
   full: Front,
+  speeds: [F64],
   index: Size,
-  speed: F64,
   position: Position,
 ) {
   require partial.is_traceable() and full.is_traceable() and full.extends(partial)
-  require partial.has_settled(index)
-  claim identical(time(partial, index, speed, position), time(full, index, speed, position))
+  require partial.has_settled(index) and speeds.size == partial.grid.cell_count
+  claim identical(time(partial, speeds, index, position), time(full, speeds, index, position))
 
   center = partial.grid.center(partial.grid.cell(index))
   prove identical(partial.upwind(index), full.upwind(index))
