@@ -3,7 +3,7 @@ import fronts {
 }
 import random
 import ./scenes {
-  Method, Numbers, Scene, distance, draw_position, length, neighbors, positions_in, source_at,
+  Method, Numbers, Scene, distance, draw_position, length, neighbors, positions_in, source_at, walk,
 }
 
 test "a route runs from a cell's center to its source's" {
@@ -96,6 +96,14 @@ test "a route refracts by Snell's law" {
 
   // The exact time is 75 / 3 + 100 / 4, and a march over this range is up to two steps late.
   expect arrivals.time(Cell(120, 125)) is some(time) and 50.0 <= time <= 50.0 + 2.0 / 3.0
+}
+
+test "a route crosses a river nearly straight" {
+  grid = Grid(101, 101)
+  speeds = grid.map(cell => if cell.column == 50 { 0.01 } else { 1.0 })
+  (from, to, most) = each((Cell(58, 79), Cell(48, 9), 188.0), (Cell(51, 27), Cell(48, 87), 177.0))
+  arrivals = Scene.from_center(grid, speeds, to, each(Method.all)).march()
+  expect arrivals.route(from) is some(route) and walk(grid, speeds, route) < most
 }
 
 fn check_route(scene: Scene, arrivals: Arrivals, cell: Cell) {
