@@ -106,6 +106,44 @@ test "a route crosses a river nearly straight" {
   expect arrivals.route(from) is some(route) and walk(grid, speeds, route) < most
 }
 
+test "a route over a slow strip takes at most a tenth longer than its time" (seed: u32) {
+  var rng = random.new(seed)
+  side = rng.between(6, 40)
+  (grid, is_along_rows) = (Grid(side, side, 0.3, 0.3), rng.chance(0.5))
+  width = [1, 1, 2, side / 2][rng.below(4)]
+  (first, slow) = (rng.between(1, side - width - 1), [0.1, 1e-6][rng.below(2)].pow(rng.float()))
+
+  // This is -1 on one side of the strip, 0 in it and 1 on the other.
+  banks = grid.map(cell => {
+    line = if is_along_rows { cell.row } else { cell.column }
+    if line < first { -1 } else if line < first + width { 0 } else { 1 }
+  })
+
+  var home = rng.below(grid.cell_count)
+  while banks[home] == 0 { home = rng.below(grid.cell_count) }
+  speeds = banks.map(bank => if bank == 0 { slow } else { 1.0 })
+  scene = Scene { grid, speeds, sources: [Source { cell: grid.cell(home) }] }
+  arrivals = scene.using(each(Method.all), seed).march()
+  for _ in 0..60 {
+    start = draw_position(edit rng, grid)
+    route = arrivals.route_at(start) else panic("every cell is open")
+    if grid.index(route[0].cell) is some(index) and banks[index] == -banks[home] {
+      expect arrivals.time_at(start) is some(time) and walk(grid, speeds, route) <= 1.1 * time
+    }
+  }
+}
+
+test "so does one whose only other cells are on the banks" {
+  grid = Grid(3, 1)
+  speeds = [1.0, each(0.5, 0.01, 1e-6), 1.0]
+  source = source_at(each(-0.4, 0.3, 0.499), each(-0.5, 0.0, 0.499))
+  arrivals = accurate_march(grid, speeds, [source])
+  for start in positions_in(grid, Cell(2, 0)) {
+    route = arrivals.route_at(start) else panic("every cell is open")
+    expect arrivals.time_at(start) is some(time) and walk(grid, speeds, route) <= 1.1 * time
+  }
+}
+
 fn check_route(scene: Scene, arrivals: Arrivals, cell: Cell) {
   expect arrivals.route(cell) == arrivals.route_at(scene.grid.center(cell))
   for position in positions_in(scene.grid, cell) {
