@@ -1,7 +1,11 @@
 # Notes
 
 ## Open questions
-None.
+- May a very short trip over a slow strip take more than a tenth longer to walk than its time? A few
+  do, and README.md gives the worst. Where two fronts meet, a time can be half a crossing early, so
+  on a trip of a few crossings no route is quick enough, and the plain march's times have to stay.
+  With one source, it takes both ends within a few cells of the strip, and near their cells' borders.
+  Curing that would need a second waypoint in a cell, or a change to the accurate march's times.
 
 ## Rules that must always hold
 These are for both marches. A source is *due* at its cell's center at its start plus the straight
@@ -74,6 +78,9 @@ walk there, at that cell's speed. In the plain march, that's just its start.
   cell's own crossing.
 - A position's route starts exactly there. Within one cell, it's a straight line between two
   waypoints, or just one if it starts at the source.
+- A route is smooth, but may turn sharply between cells whose speeds differ by over a tenth.
+- Over a slow strip along the rows or columns, on otherwise even ground with square cells, a route
+  takes at most a tenth longer to walk than its time. The open question has the exceptions.
 - A short route is just its two ends whenever that one leg will do. Otherwise it needn't have the
   fewest waypoints, and a larger tolerance doesn't always give fewer.
 - A leg that leaves out waypoints keeps a hundred-thousandth of a cell clear of the walls in the

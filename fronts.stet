@@ -297,7 +297,7 @@ fn Arrivals.route_from(self, cell: Cell, position: Position) -> List<Waypoint>? 
 
   proof grids.all_neighbors_are_beside(@front.grid)
 
-  routing.route(@front, @owners, try @settled_index(cell), position)
+  routing.route(@front, @owners, @speeds, try @settled_index(cell), position)
 }
 
 // Returns some of the waypoints of `route`, with the first and the last. Each one that's left out

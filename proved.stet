@@ -210,6 +210,7 @@ pub proof fn limit_changes_nothing_else(
         full.front,
         partial.owners,
         full.owners,
+        speeds,
         index,
         grid.center(cell),
       )

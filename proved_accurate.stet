@@ -183,7 +183,9 @@ pub proof fn limit_changes_nothing_accurate(
       and place(grid, speeds, sources) returns (seeds, origins) {
     marching.longer_spread_extends(grid, speeds, seeds, origins, short, long)
     if partial.settled_index(cell) is some(index) {
-      routing.route_is_kept(partial.front, full.front, partial.owners, full.owners, index, position)
+      routing.route_is_kept(
+        partial.front, full.front, partial.owners, full.owners, speeds, index, position,
+      )
     }
   }
 }

@@ -163,6 +163,8 @@ proof fn position_is_kept(partial: Arrivals, full: Arrivals, position: Position)
   if partial.front.grid.cell_at(position) is some(cell)
       and partial.settled_index(cell) is some(index) {
     sampling.time_is_kept(partial.front, full.front, partial.speeds, index, position)
-    routing.route_is_kept(partial.front, full.front, partial.owners, full.owners, index, position)
+    routing.route_is_kept(
+      partial.front, full.front, partial.owners, full.owners, partial.speeds, index, position,
+    )
   }
 }

@@ -4,7 +4,7 @@
 // it, and leaves by a side. So it only ever enters a neighbor that the cell's time came from.
 // Unlike small steps down an interpolated gradient, it can't stall, circle or clip a wall.
 
-part routing_rules
+part bends, routing_rules
 
 import ./grids { Cell, Grid, Position }
 import ./labeling
@@ -54,7 +54,14 @@ table Easing.max_offset(self) -> F64 {
 const easing_rounds = 16
 
 // Returns a waypoint in each cell from a position in a settled one to a source with its label.
-pub fn route(front: Front, owners: [Int], start: Size, from: Position) -> List<Waypoint> {
+pub fn route(
+  front: Front,
+  owners: [Int],
+  speeds: [F64],
+  start: Size,
+  from: Position,
+) -> List<Waypoint> {
+  require speeds.size == front.grid.cell_count
   proved require can_trace(front, owners) and front.has_settled(start)
   claim is_route(result, front, owners, start) and are_placed(result, front.grid)
   claim identical(result[0].position(), from)
@@ -63,7 +70,8 @@ pub fn route(front: Front, owners: [Int], start: Size, from: Position) -> List<W
   end = visits[visits.size - 1]
   is_centered = not front.is_accurate() and from == front.grid.center(visits[0].cell)
   easing: Easing = if is_centered { :rounded } else { :taut }
-  waypoints(front.grid, visits, from, front.origin(end.index).position, easing)
+  on_the_way = visits.map(visit => speeds[visit.index])
+  waypoints(front.grid, visits, on_the_way, from, front.origin(end.index).position, easing)
 }
 
 // Lists where a route enters each cell, except that it starts at `from`.
@@ -147,14 +155,16 @@ fn step_toward(cells: F64, upwind: Step) -> Step {
 }
 
 // Smooths a descent, and puts its ends at exactly two positions. If they're apart in one cell, that
-// cell gets a waypoint for each.
+// cell gets a waypoint for each. `speeds` has one for each visit.
 fn waypoints(
   grid: Grid,
   take visits: List<Visit>,
+  speeds: [F64],
   from: Position,
   to: Position,
   easing: Easing,
 ) -> List<Waypoint> {
+  require speeds.size == visits.size
   proved require visits.size > 0
   spec count = (old visits).size
 
@@ -168,7 +178,7 @@ fn waypoints(
   if last == 0 and from != to { return [start, end] }
 
   visits[last].offset = Offset(grid, end.cell, to)
-  ease(edit visits, easing)
+  ease(edit visits, speeds, grid, easing)
   var points = visits.map(visit => visit.waypoint(grid))
   points[last] = end
   points[0] = start
@@ -231,13 +241,20 @@ fn exit_point(entry: Offset, upwind: Upwind, uses_row: Bool) -> Offset {
 }
 
 // Draws each point toward the middle of those beside it, as far as its cell allows. This rounds off
-// the hook that a route has near a source, where the front is too curved for the grid.
-fn ease(edit visits: [Visit], easing: Easing) {
+// the hook that a route has near a source, where the front is too curved for the grid. Where the
+// speed changes sharply, the route bends instead.
+fn ease(edit visits: [Visit], speeds: [F64], grid: Grid, easing: Easing) {
+  require speeds.size == visits.size
   claim is_eased(visits, old visits)
 
   bound = easing.max_offset()
   for _ in 0..easing_rounds {
     for at in 1..visits.size - 1 {
+      if refracted(visits, speeds, at, grid, bound) is some(offset) {
+        visits[at].offset = offset
+        continue
+      }
+
       (before, after) = (visits[at - 1].seen_from(visits[at]), visits[at + 1].seen_from(visits[at]))
       (x, y) = match easing {
         :rounded => ((before.0 + after.0) / 2.0, (before.1 + after.1) / 2.0)

@@ -93,6 +93,7 @@ pub proof fn route_is_kept(
   full: Front,
   before: List<Int>,
   after: List<Int>,
+  speeds: [F64],
   start: Size,
   from: Position,
 ) {
@@ -101,9 +102,9 @@ pub proof fn route_is_kept(
     if partial.has_settled(index) { before[index] == after[index] }
   }
 
-  require partial.has_settled(start)
-  claim if route(partial, before, start, from) returns a
-      and route(full, after, start, from) returns b {
+  require partial.has_settled(start) and speeds.size == partial.grid.cell_count
+  claim if route(partial, before, speeds, start, from) returns a
+      and route(full, after, speeds, start, from) returns b {
     identical(a, b)
   }
 
