@@ -18,6 +18,7 @@ fn main() {
     1.0
   }))
 
+  resample_a_shoreline()
   measure_a_circle(grid)
   shorten_a_corridor()
   shorten_a_winding_route(grid)
@@ -116,6 +117,26 @@ fn divide_between_sources(grid: Grid, speeds: [F64]) {
     claimed = alone[label else continue][index]
     if alone.any(times => claimed - times[index] > 3.0) {
       panic("a cell's source is far behind the first")
+    }
+  }
+}
+
+// Behind a nearly straight front, a whole column of cells is reached at nearly the same time.
+fn resample_a_shoreline() {
+  grid = Grid(2000, 2000)
+  shoreline = List.filled_by(grid.rows, row => Source { cell: Cell(0, row) })
+  arrivals = fronts.march(grid, grid.map(cell => 1.0 + 1e-7 * F64(cell.row)), shoreline)
+  for shift in [0.25, -0.25] {
+    start = Clock.monotonic()
+    times = grid.map(cell => arrivals.time_at(Position(F64(cell.column) + shift, F64(cell.row))))
+    if Clock.monotonic() - start >= 1s { panic("times at positions took too long") }
+
+    for index, time in times {
+      Cell { column, row } = grid.cell(index)
+      exact = (F64(column) + shift).abs() / (1.0 + 1e-7 * F64(row))
+      if not (time is some(found) and (found - exact).abs() <= 0.01) {
+        panic("a time from the shoreline is too far from the truth")
+      }
     }
   }
 }
