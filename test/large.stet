@@ -1,6 +1,6 @@
 // Runs each call on a million cells, where a slip in cost or in rounding would show.
 
-import fronts { Cell, Grid, PointSource, Position, Source }
+import fronts { Arrivals, Cell, Grid, PointSource, Position, Source }
 import random
 
 const side = 1001
@@ -18,6 +18,7 @@ fn main() {
     1.0
   }))
 
+  sample_behind_straight_fronts(grid)
   resample_a_shoreline()
   measure_a_circle(grid)
   shorten_a_corridor()
@@ -138,6 +139,37 @@ fn resample_a_shoreline() {
         panic("a time from the shoreline is too far from the truth")
       }
     }
+  }
+}
+
+// However a front comes to be nearly straight, a time costs about the same all around a center.
+fn sample_behind_straight_fronts(grid: Grid) {
+  var rng = random.new(3)
+  for scene in 0..4 {
+    (tilt, is_along_row, is_by_speed) = (1e-4 * rng.float(), scene % 2 == 0, scene < 2)
+    (gain, delay) = if is_by_speed { (tilt / F64(side), 0.0) } else { (0.0, tilt) }
+    speeds = grid.map(cell => 1.0 + gain * F64(if is_along_row { cell.column } else { cell.row }))
+    sources = List.filled_by(side, at => {
+      Source {
+        cell: if is_along_row { Cell(at, 500) } else { Cell(500, at) },
+        start: delay * F64(at),
+      }
+    })
+
+    points =
+      sources.map(source => PointSource { position: grid.center(source.cell), start: source.start })
+    sample_around_centers(grid, fronts.march(grid, speeds, sources))
+    sample_around_centers(grid, fronts.accurate_march(grid, speeds, points))
+  }
+}
+
+// Each million takes under a tenth of a second.
+fn sample_around_centers(grid: Grid, arrivals: Arrivals) {
+  for (x, y) in [(-0.4, -0.4), (-0.4, 0.4), (0.4, -0.4), (0.4, 0.4)] {
+    start = Clock.monotonic()
+    times = grid.map(cell => arrivals.time_at(Position(F64(cell.column) + x, F64(cell.row) + y)))
+    if Clock.monotonic() - start >= 1s { panic("times behind a straight front took too long") }
+    if times.any(time => time is none) { panic("open ground wasn't all reached") }
   }
 }
 
