@@ -10,9 +10,11 @@ import ./labeling { Label }
 import ./marching { Front, Seed }
 import ./stencils { is_positive }
 
-// Returns when the front got to a position in a settled cell.
-pub fn time(front: Front, speeds: [F64], index: Size, position: Position) -> F64 {
+// Returns when the front got to a position in a settled cell. A plain front needs its
+// `latest_starts`.
+pub fn time(front: Front, speeds: [F64], starts: [F64], index: Size, position: Position) -> F64 {
   require speeds.size == front.grid.cell_count
+  require front.is_accurate() or starts.size == speeds.size
   proved require front.is_traceable() and front.has_settled(index)
 
   (at_center, speed) = (front.settled_time(index), speeds[index])
@@ -30,7 +32,8 @@ pub fn time(front: Front, speeds: [F64], index: Size, position: Position) -> F64
     return max(within(walk, at_center, estimate), front.origin(index).start)
   }
 
-  held_back(front, index, within(walk, at_center, at_center + rise(front, index, center, position)))
+  // A position only has to wait beside a source that starts just as another's front goes by.
+  max(within(walk, at_center, at_center + rise(front, index, center, position)), starts[index])
 }
 
 // Returns when an accurate front would get to a position if it went on from a cell at `speed`.
@@ -81,34 +84,30 @@ fn rise(front: Front, index: Size, center: Position, position: Position) -> F64 
   per_column * ((position.x - center.x) / grid.dx) + per_row * ((position.y - center.y) / grid.dy)
 }
 
-// Delays a time, if need be, until every source that could have given the cell its label has
-// started. That only happens beside a source that starts just as another's front goes by. Waiting
-// for just the cell's own source would let labels affect times.
-fn held_back(front: Front, start: Size, estimate: F64) -> F64 {
-  proved require front.is_traceable() and front.has_settled(start)
-  claim identical(result, held(front, start, estimate))
+// Lists, for each settled cell, when every source that could have given it its label had started.
+// Going by just the cell's own source would let labels affect times.
+pub fn latest_starts(front: Front) -> List<F64> {
+  proved require front.is_traceable()
+  claim front.is_accurate() or are_latest_starts(result, front)
 
-  var index = start, delayed = estimate
+  // An accurate front has each cell's origin instead.
+  if front.is_accurate() { return [] }
 
-  // Each step is to a cell that was settled earlier, so the count doesn't run out.
-  for steps in 0..front.order.size {
-    invariant identical(held(front, index, delayed), held(front, start, estimate))
-    invariant front.has_settled(index) and front.rank(index) + steps < front.order.size
+  var starts = List.filled(front.grid.cell_count, 0.0)
+  for at, index in front.order {
+    invariant every other, start in starts {
+      if front.rank(other) < at { identical(start, latest_start(front, other)) }
+    }
 
-    if not (delayed < front.settled_time(index)) { break }
     upwind = front.upwind(index)
-    if upwind.is_start() { return front.settled_time(index) }
-
-    (in_row, in_column) = (index + upwind.x, index + upwind.y * front.grid.columns)
-    if upwind.x == 0 or upwind.y == 0 {
-      index = if upwind.x == 0 { in_column } else { in_row }
-    } else {
-      // The sources behind the earlier neighbor had started by its time.
-      (row_time, column_time) = (front.settled_time(in_row), front.settled_time(in_column))
-      delayed = max(delayed, min(row_time, column_time))
-      index = if row_time < column_time { in_column } else { in_row }
+    (in_row, in_column) = (starts[index + upwind.x], starts[index + upwind.y * front.grid.columns])
+    starts[index] = match (upwind.x, upwind.y) {
+      (0, 0) => front.settled_time(index)
+      (_, 0) => in_row
+      (0, _) => in_column
+      else => max(in_row, in_column)
     }
   }
 
-  delayed
+  starts
 }

@@ -2,27 +2,26 @@
 
 part of sampling
 
-// This is `held_back` as a recursion, so that a proof can follow it upwind.
-spec fn held(front: Front, index: Int, estimate: F64) -> F64 {
-  claim estimate.is_nan() or result >= estimate
+pub spec fn are_latest_starts(starts: [F64], front: Front) -> Bool {
+  starts.size == front.grid.cell_count and every index, start in starts {
+    if front.has_settled(index) { identical(start, latest_start(front, index)) }
+  }
+}
+
+// The latest start of any source that's upwind of a cell.
+spec fn latest_start(front: Front, index: Int) -> F64 {
   decreases front.rank(index)
 
-  if not (front.has_settled(index) and estimate < front.settled_time(index)) { return estimate }
+  if not front.has_settled(index) { return 0.0 }
   upwind = front.upwind(index)
   if upwind.is_start() or not front.points_downhill(index, upwind) {
     return front.settled_time(index)
   }
 
   (in_row, in_column) = (index + upwind.x, index + upwind.y * front.grid.columns)
-  if upwind.x == 0 { return held(front, in_column, estimate) }
-  if upwind.y == 0 { return held(front, in_row, estimate) }
-
-  (row_time, column_time) = (front.settled_time(in_row), front.settled_time(in_column))
-  held(
-    front,
-    if row_time < column_time { in_column } else { in_row },
-    max(estimate, min(row_time, column_time)),
-  )
+  if upwind.y == 0 { return latest_start(front, in_row) }
+  if upwind.x == 0 { return latest_start(front, in_column) }
+  max(latest_start(front, in_row), latest_start(front, in_column))
 }
 
 pub proof fn plain_label_has_started(
@@ -31,45 +30,42 @@ pub proof fn plain_label_has_started(
   labels: [Label],
   owners: [Int],
   speeds: [F64],
+  starts: [F64],
   index: Size,
   position: Position,
 ) {
-  require speeds.size == front.grid.cell_count
+  require speeds.size == front.grid.cell_count and are_latest_starts(starts, front)
   require not front.is_accurate() and is_labeled(front, seeds, labels, owners)
   require front.has_settled(index) and is_positive(speeds[index]) and position.is_finite()
-  claim has_started(seeds, labels, owners[index], time(front, speeds, index, position))
+  claim has_started(seeds, labels, owners[index], time(front, speeds, starts, index, position))
 
-  labeling.label_has_started(front, seeds, labels, owners, index)
+  label_starts_by_the_latest(front, seeds, labels, owners, index)
   prove every estimate: F64 {
-    estimate.is_nan() or has_started(seeds, labels, owners[index], held(front, index, estimate))
-  } by {
-    held_until_start(front, seeds, labels, owners, index, estimate)
+    estimate.is_nan() or has_started(seeds, labels, owners[index], max(estimate, starts[index]))
   }
 }
 
-proof fn held_until_start(
+proof fn label_starts_by_the_latest(
   front: Front,
   seeds: [Seed],
   labels: [Label],
   owners: [Int],
   index: Size,
-  estimate: F64,
 ) {
   require is_labeled(front, seeds, labels, owners) and front.has_settled(index)
-  claim estimate.is_nan() or has_started(seeds, labels, owners[index], held(front, index, estimate))
+  claim has_started(seeds, labels, owners[index], latest_start(front, index))
+  claim latest_start(front, index) <= front.settled_time(index)
   decreases front.rank(index)
 
   labeling.label_has_started(front, seeds, labels, owners, index)
   upwind = front.upwind(index)
   (in_row, in_column) = (index + upwind.x, index + upwind.y * front.grid.columns)
-  if upwind.x != 0 and upwind.y != 0 {
-    later = max(estimate, min(front.settled_time(in_row), front.settled_time(in_column)))
-    held_until_start(front, seeds, labels, owners, in_row, later)
-    held_until_start(front, seeds, labels, owners, in_column, later)
-  } else if upwind.x != 0 {
-    held_until_start(front, seeds, labels, owners, in_row, estimate)
-  } else if upwind.y != 0 {
-    held_until_start(front, seeds, labels, owners, in_column, estimate)
+  if upwind.x != 0 {
+    label_starts_by_the_latest(front, seeds, labels, owners, in_row)
+  }
+
+  if upwind.y != 0 {
+    label_starts_by_the_latest(front, seeds, labels, owners, in_column)
   }
 }
 
@@ -90,38 +86,35 @@ pub proof fn time_is_kept(
   partial: Front,
   full: Front,
   speeds: [F64],
+  before: [F64],
+  after: [F64],
   index: Size,
   position: Position,
 ) {
   require partial.is_traceable() and full.is_traceable() and full.extends(partial)
   require partial.has_settled(index) and speeds.size == partial.grid.cell_count
-  claim identical(time(partial, speeds, index, position), time(full, speeds, index, position))
+  require partial.is_accurate()
+    or (are_latest_starts(before, partial) and are_latest_starts(after, full))
+  claim identical(
+    time(partial, speeds, before, index, position),
+    time(full, speeds, after, index, position),
+  )
 
   center = partial.grid.center(partial.grid.cell(index))
   prove identical(partial.upwind(index), full.upwind(index))
   prove identical(partial.origin(index), full.origin(index))
   prove identical(rise(partial, index, center, position), rise(full, index, center, position))
-  prove every estimate: F64 {
-    identical(held(partial, index, estimate), held(full, index, estimate))
-  } by {
-    held_is_kept(partial, full, index, estimate)
-  }
+  latest_start_is_kept(partial, full, index)
 }
 
-proof fn held_is_kept(partial: Front, full: Front, index: Size, estimate: F64) {
+proof fn latest_start_is_kept(partial: Front, full: Front, index: Size) {
   require partial.is_traceable() and full.is_traceable() and full.extends(partial)
   require partial.has_settled(index)
-  claim identical(held(partial, index, estimate), held(full, index, estimate))
+  claim identical(latest_start(partial, index), latest_start(full, index))
   decreases partial.rank(index)
 
   upwind = partial.upwind(index)
   (in_row, in_column) = (index + upwind.x, index + upwind.y * partial.grid.columns)
-  later = if upwind.x != 0 and upwind.y != 0 {
-    max(estimate, min(partial.settled_time(in_row), partial.settled_time(in_column)))
-  } else {
-    estimate
-  }
-
-  if upwind.x != 0 { held_is_kept(partial, full, in_row, later) }
-  if upwind.y != 0 { held_is_kept(partial, full, in_column, later) }
+  if upwind.x != 0 { latest_start_is_kept(partial, full, in_row) }
+  if upwind.y != 0 { latest_start_is_kept(partial, full, in_column) }
 }
