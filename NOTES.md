@@ -1,11 +1,12 @@
 # Notes
 
 ## Open questions
-- May a very short trip over a slow strip take more than a tenth longer to walk than its time? A few
-  do, and README.md gives the worst. Where two fronts meet, a time can be half a crossing early, so
-  on a trip of a few crossings no route is quick enough, and the plain march's times have to stay.
-  With one source, it takes both ends within a few cells of the strip, and near their cells' borders.
-  Curing that would need a second waypoint in a cell, or a change to the accurate march's times.
+- May a route over a slow strip take more than a tenth longer to walk than its time in these rare
+  cases? It does today, and README.md gives the worst that was measured.
+  - Where two fronts nearly tie, a time can be early by half a crossing or so. On a trip of a few
+    crossings, no route may be quick enough, and the plain march's times have to stay.
+  - An end that's exactly on a bank leaves no room to bend, since a cell has just one waypoint.
+  - Just past a strip that touches the source, an accurate time can be early too.
 
 ## Rules that must always hold
 These are for both marches. A source is *due* at its cell's center at its start plus the straight
@@ -36,8 +37,8 @@ walk there, at that cell's speed. In the plain march, that's just its start.
     replaces it, apart from rounding.
 15. A position's time, label and route all belong to the source that gets there first, or nearly
     ties.
-16. A short route never takes over 5% longer to walk than the full one, apart from rounding. Nor does
-    any leg, against the part that it replaces. To *walk* a route is to go straight between its
+16. A short route never takes over 5% longer to walk than the full one, apart from rounding. Nor
+    does any leg, against the part that it replaces. To *walk* a route is to go straight between its
     waypoints, at the speed of each cell on the way.
 
 ## Other rules
@@ -87,7 +88,8 @@ walk there, at that cell's speed. In the plain march, that's just its start.
   columns and rows that it spans. It may start on the edge of any other wall, or run along it.
 - "Downhill" is from one waypoint to the next, so a leg may cut across another label's cells, or
   ones past the limit.
-- A leg along a border is walked at the speed of the cells that the border belongs to.
+- A leg along a border is walked at the speed of the cells that the border belongs to. If the time
+  to walk a part of a route overflows, any leg is quick enough to replace it.
 - A tolerance of -0.0 is zero. At zero, only rounding decides whether a waypoint on a slanting line
   is left out.
 - A signed distance is measured from the outline of a shape that the user gives, negative inside,

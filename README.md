@@ -79,9 +79,8 @@ fn main() {
 ```
 
 The traveler goes straight from each waypoint to the next. Those legs never cross a cell with zero
-speed, even if the tolerance is infinite. They can cut across slow ground as far as the tolerance
-allows. Where a route skirts slow ground, even a twentieth of a cell can make the trip take many
-times longer than its arrival time says.
+speed, even if the tolerance is infinite. And each takes at most 5% longer to *walk*, at the speed
+of each cell on the way, than the part of the full route that it replaces.
 
 demo/main.stet draws a map. Build it with `stet build demo/main.stet -o tmp/demo`.
 
@@ -97,7 +96,7 @@ demo/main.stet draws a map. Build it with `stet build demo/main.stet -o tmp/demo
 | `arrivals.order()` | The cells that were reached, as they were settled. |
 | `arrivals.route(cell)` | A waypoint in each cell on the way back to the source, or `none`. Within one cell, it's a straight line. |
 | `arrivals.time_at(position)`, `label_at`, `route_at` | The same for a position, or `none` if its cell is unreached. Its time can be a little past the limit. |
-| `arrivals.short_route(cell, tolerance)`, `short_route_at` | Some of the route's waypoints, with both ends, or `none`. Each one that's left out is within `tolerance` of the leg that replaces it. A tolerance that's negative or not a number fails with `:bad_tolerance`. |
+| `arrivals.short_route(cell, tolerance)`, `short_route_at` | Some of the route's waypoints, with both ends, or `none`. Each one that's left out is within `tolerance` of the leg that replaces it, and no leg is over 5% slower than its part of the route. A tolerance that's negative or not a number fails with `:bad_tolerance`. |
 | `signed_distances(grid, levels, limit)` | Each cell's distance from where `levels` crosses zero, with its level's sign. It's infinite past `limit`, or if there's no outline. |
 
 A position belongs to the cell with the nearest center, and on a border to the higher column or row.
@@ -127,35 +126,57 @@ cells a side, with cells from square to a hundred times as long as wide:
 | Where | Early | Late |
 |-|-|-|
 | Even, open ground, with one source or one that's three crossings ahead | under 0.001 | under 0.001 |
-| Even, open ground, where fronts meet | 0.46 | 1.5 |
+| Even, open ground, where fronts meet | 0.68 | 1.6 |
 | A speed that grows by up to 5% a cell, on square cells | 0.14 | 0.19 |
-| The same, on narrow cells | 0.25 | 0.29 |
-| Behind a wall, around its end | 0.48 | 2.5 |
-| Past a strip that's up to 100 times slower, in crossings of the open ground | 0.33 | 0.31 |
+| The same, on narrow cells | 0.25 | 0.43 |
+| Behind a wall, around its end | 0.49 | 2.5 |
+| Past a strip that's up to 100 times slower, in crossings of the open ground | 0.33 | 0.32 |
 | Into ground that's up to 10 times slower or faster, in crossings of the slower | 0.29 | 0.57 |
 
 The error behind a wall grows slowly with distance, as the plain march's does. Just past a slow
 strip that touches the source, a time can be half a crossing early. Among some 20 sources on uneven
 or walled ground, 400 cells a side, a time was from 1.2 crossings earlier to one later than the
-first source's alone, and a cell's source was up to 2.1 behind the first. Near a long wall, it can be
-far more, which is a bug ([REVIEWS.md](REVIEWS.md)).
+first source's alone, and a cell's source was up to 2.1 behind the first. With two sources around
+walls, roads and hills, it was within 1.3, on grids of 100 to 1,500 a side. A source that loses a
+near tie on slow ground doesn't get it back, so that can come to more crossings of faster ground.
 
-Count start times from somewhere near zero, and not from 1970. Each step is rounded to the precision
-of the time that it's added to, so a large start can swamp a short step.
+**Routes** are smooth, but turn sharply where the speed does. Over a slow strip along the rows or
+columns, on otherwise even ground with square cells, one takes at most a tenth longer to walk than
+its time, with rare exceptions ([NOTES.md](NOTES.md)). These are the worst multiples of its time
+that bench/strips.stet found in a million trips of each kind. Many have an end right on a bank,
+which leaves no room to bend. A short trip is under five cells, by the larger spacing, so a small
+error in its time counts for a lot.
 
-A plain march of a million cells takes about 0.2 s, and of a hundred million about 35 s and 6 GB. An
+| Cells | Plain | Plain, short | Accurate | Accurate, short |
+|-|-|-|-|-|
+| Square | 1.01 | 1.06 | 1.13 | 1.13 |
+| Square, with four sources | 1.09 | 1.18 | 1.21 | 1.40 |
+| Five times as long as wide | 1.02 | 2.0 | 1.8 | 2.4 |
+| A hundred times as long as wide | 1.03 | 34 | 12 | 49 |
+
+**Three limits** to know of:
+- Count start times from somewhere near zero, and not from 1970. Each step is rounded to the
+  precision of the time that it's added to, so a large start can swamp a short step.
+- Times are late along a narrow, slanting corridor, in proportion to its length: by 21% where three
+  cells in each row are open.
+- A source at the edge of a slow cell pays for the walk to its center before its front goes on.
+
+A plain march of a million cells takes about 0.2 s, and of a hundred million about 40 s and 6 GB. An
 accurate one takes about one and a half times as long, and 100 bytes a cell. A front that's millions
 of cells long takes up to four times as long. bench/main.stet measures this.
 
-Finding a short route takes up to about twice as long as tracing the full one: 0.04 s for 200,000
-waypoints, and 10 s for 25 million that wind through a maze.
+Four million times at positions take a few tenths of a second, wherever they are.
+
+Finding a short route takes up to about twice as long as tracing the full one: 0.05 s for 200,000
+waypoints, and 13 s for 25 million that wind through a maze. A route that bends in every cell takes
+up to four times as long to trace.
 
 ## What's proved
 These hold for every input and both marches, with floating-point rounding taken into account. The
 claims are in fronts.stet, proved*.stet and src/grids.stet.
 
 They don't say that a time is near the true one, or that a label and its route belong to the first
-source to arrive. The accurate march has a known bug in each ([REVIEWS.md](REVIEWS.md)).
+source to arrive. Those are only tested.
 
 A source is *due* at its start time, plus the straight walk to its cell's center in the accurate
 march. The proofs go by the package's own answers for how long a walk is, and for which cell a
@@ -193,8 +214,9 @@ position or a source is in, if any. Those answers are only tested.
 **Short routes**
 - There's one exactly when there's a full route. It's some of that route's waypoints, unchanged and
   in order, and starts and ends exactly where that does.
-- Each waypoint that's left out is within the tolerance of the leg that replaces it, and that leg
-  keeps off cells with zero speed. Both go by the package's own geometry, which is only tested.
+- Each waypoint that's left out is within the tolerance of the leg that replaces it. That leg keeps
+  off cells with zero speed, and takes at most 5% longer to walk than the part that it replaces. All
+  three go by the package's own geometry, which is only tested.
 - A tolerance is refused exactly if it's negative or not a number, wherever the start is.
 - A limit doesn't change the short route from a position that's reached. From a cell, that's only
   tested.
@@ -225,14 +247,20 @@ supposes that a step of the march returns, which `stet prove` lists as assumed.
 - That `grid.cell_at` finds the nearest center, and `distance_to` the straight distance.
 - That a position's time is within the straight walk of its center's, and that in a plain source's
   own cell it's the start plus that walk.
+- That a position in a slow cell is at most a crossing of the faster ground earlier than the front
+  could get there.
+- That a position's time is quick to find, wherever it is.
 - That a label is that of the first source to arrive, against the exact borders on open ground, and
   against each source marching alone.
 - That labels have no effect on times.
 - That routes are smooth and nearly shortest, and stay clear of a wall's very edge.
+- That a route from one source over a slow strip takes at most a tenth longer than its time, on
+  sample trips.
 - That the distance to a leg is to its nearest point, and that a short route's legs keep off cells
-  with zero speed, both against separate geometry.
+  with zero speed and are at most 5% slower, all against separate geometry.
 - That short routes are short. On sample ground without walls, they have at most a quarter more
-  waypoints in all than the fewest possible.
+  waypoints in all than the fewest possible. With a large tolerance on rough ground, longer routes
+  had about 60% more, and one had 9 where 3 would do.
 - The sizes of signed distances beyond the bounds above, against exact shapes and a plain search of
   the whole outline. Nothing proves that a distance isn't too small.
 - That an overflow is only reported if there is one, and at the right cell.
