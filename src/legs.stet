@@ -65,9 +65,9 @@ pub fn Leg.duration(self, grid: Grid, speeds: [F64]) -> F64 {
 
   end = @to.cell
   var cell = @from.cell, done = 0.0, total = 0.0
-  loop {
-    decreases (end.column - cell.column).abs() + (end.row - cell.row).abs()
 
+  // Each step is to a new column or row, so the end comes before the count runs out.
+  for _ in 0..grid.columns + grid.rows {
     index = grid.index(cell) else return F64.infinity()
     in_column = part_until_leaving(cell.column, end.column, @from.x, @to.x, grid.dx)
     in_row = part_until_leaving(cell.row, end.row, @from.y, @to.y, grid.dy)
