@@ -142,10 +142,15 @@ near tie on slow ground doesn't get it back, so that can come to more crossings 
 
 **Routes** are smooth, but turn sharply where the speed does. Over a slow strip along the rows or
 columns, on otherwise even ground with square cells, one takes at most a tenth longer to walk than
-its time, with rare exceptions ([NOTES.md](NOTES.md)). These are the worst multiples of its time
-that bench/strips.stet found in a million trips of each kind. Many have an end right on a bank,
-which leaves no room to bend. A short trip is under five cells, by the larger spacing, so a small
-error in its time counts for a lot.
+its time, with three rare exceptions:
+- Where two fronts nearly tie, a time can be early by half a crossing or so. On a trip of a few
+  crossings, no route may be quick enough.
+- An end that's exactly on a bank leaves no room to bend, since a cell has just one waypoint.
+- Just past a strip that touches the source, an accurate time can be early too.
+
+These are the worst multiples of its time that bench/strips.stet found in a million trips of each
+kind, many of them with an end right on a bank. A short trip is under five cells, by the larger
+spacing, so a small error in its time counts for a lot.
 
 | Cells | Plain | Plain, short | Accurate | Accurate, short |
 |-|-|-|-|-|
