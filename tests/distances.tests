@@ -22,6 +22,13 @@ test "with no outline, or past the limit, only the side is known" {
   expect signed_distances(Grid(4, 1), [-1.0, -1.0, 1.0, 1.0], limit: 0.5) == [-far, -0.5, 0.5, far]
 }
 
+test "a limit keeps a distance that equals it, and a negative one keeps none" {
+  (grid, levels) = (Grid(3, 1), [-3.0, 0.0, 5.0])
+  expect signed_distances(grid, levels, limit: 1.0) == [-1.0, 0.0, 1.0]
+  expect signed_distances(grid, levels, limit: 0.0) == [-far, 0.0, far]
+  expect signed_distances(grid, levels, limit: -1.0) == [-far, far, far]
+}
+
 test "a slanted, straight outline is measured exactly" {
   grid = Grid(60, 120, 1.0, 0.5)
   angle = F64(each(0, 10, 45, 110, 250)).to_radians()

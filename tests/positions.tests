@@ -23,6 +23,24 @@ test "a position's time allows for where in its cell it lies" {
   expect partial.time_at(Position(2.5, 0.0)) is none
 }
 
+test "a position's time and label may be negative" {
+  sources = [Source { cell: Cell(0, 0), label: -7, start: -5.0 }]
+  arrivals = Scene.centered(Grid(3, 1), [1.0; 3], sources, each(Method.all)).march(F64.infinity())
+  for (x, time) in [(-0.25, -4.75), (0.75, -4.25), (2.25, -2.75)] {
+    expect is_near(arrivals.time_at(Position(x, 0.0)), time, 1e-9)
+    expect arrivals.label_at(Position(x, 0.0)) == -7
+  }
+}
+
+test "a position whose time overflows still has a label and a route" {
+  sources = [Source { cell: Cell(0, 0), label: 4 }]
+  arrivals = Scene.centered(Grid(1, 1), [1e-320], sources, each(Method.all)).march(F64.infinity())
+  (center, aside) = (Position(0.0, 0.0), Position(0.25, 0.0))
+  expect arrivals.time_at(center) == 0.0
+  expect arrivals.time_at(aside) == F64.infinity() and arrivals.label_at(aside) == 4
+  expect arrivals.route_at(aside)?.map(point => point.position()) == [aside, center]
+}
+
 test "the plain march is hardly more wrong at a position than at its cell's center" {
   grid = Grid(41, 41, 1.0, each(1.0, 0.5))
   source = Source { cell: Cell(20, 20) }

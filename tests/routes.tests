@@ -98,6 +98,16 @@ test "a route refracts by Snell's law" {
   expect arrivals.time(Cell(120, 125)) is some(time) and 50.0 <= time <= 50.0 + 2.0 / 3.0
 }
 
+test "a waypoint moves to the border only where the speed changes sharply" {
+  (speed, middle, error) = each((1.05, 1.0, 0.0), (1.2, 1.4999999, 1e-9))
+  scene = Scene.from_center(Grid(3, 1), [1.0, 1.0, speed], Cell(0, 0), each(Method.all))
+  arrivals = scene.march(F64.infinity())
+  route = arrivals.route(Cell(2, 0)) else panic("every cell is open")
+  expect route.size == 3 and route.all(point => point.y == 0.0)
+  expect route[0].x == 2.0 and (route[1].x - middle).abs() <= error and route[2].x == 0.0
+  expect arrivals.short_route(Cell(2, 0), 0.0) == [route[0], route[2]]
+}
+
 test "a route crosses a river nearly straight" {
   grid = Grid(101, 101)
   speeds = grid.map(cell => if cell.column == 50 { 0.01 } else { 1.0 })

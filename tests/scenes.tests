@@ -116,11 +116,18 @@ pub fn Scene.around(seed: u32, landmark: Landmark) -> Scene {
   Scene { grid, speeds: grid.map(cell => landmark.speed(cell)), sources }
 }
 
-// The one source is at the center of its cell.
-pub fn Scene.from_center(grid: Grid, speeds: [F64], cell: Cell, method: Method) -> Scene {
-  var scene = Scene { grid, speeds, sources: [Source { cell }] }
-  if method == :accurate { scene.positions = [grid.center(cell)] }
+// Each source is at the center of its cell.
+pub fn Scene.centered(grid: Grid, speeds: [F64], sources: [Source], method: Method) -> Scene {
+  var scene = Scene { grid, speeds, sources }
+  if method == :accurate {
+    scene.positions = sources.map(source => grid.center(source.cell))
+  }
+
   scene
+}
+
+pub fn Scene.from_center(grid: Grid, speeds: [F64], cell: Cell, method: Method) -> Scene {
+  Scene.centered(grid, speeds, [Source { cell }], method)
 }
 
 // For the accurate march, moves each source to somewhere in its cell.
