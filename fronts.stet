@@ -118,7 +118,7 @@ pub fn march(grid: Grid, speeds: [F64], sources: [Source], limit: F64 = F64.infi
   check_speeds(grid, speeds)
   if limit.is_nan() { fail :bad_limit }
   seeds = seeds_of(grid, speeds, sources)
-  front = marching.spread(grid, speeds, seeds, [], limit)
+  front = marching.spread(grid, speeds, seeds, :plain, limit)
   owners = labeling.owners(front, seeds, labels_of(sources))
   latest_starts = sampling.latest_starts(front)
   Arrivals { front, owners, speeds, latest_starts }
@@ -197,7 +197,7 @@ pub fn accurate_march(
   check_speeds(grid, speeds)
   if limit.is_nan() { fail :bad_limit }
   (seeds, origins) = place(grid, speeds, sources)
-  front = marching.spread(grid, speeds, seeds, origins, limit)
+  front = marching.spread(grid, speeds, seeds, :accurate(origins), limit)
   owners = labeling.owners_by_origin(front, sources.map(source => Label(source.label)))
   latest_starts = sampling.latest_starts(front)
   Arrivals { front, owners, speeds, latest_starts }

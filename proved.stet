@@ -166,7 +166,7 @@ pub proof fn limit_changes_no_time(
   }
 
   if check_speeds(grid, speeds) returns _ and seeds_of(grid, speeds, sources) returns seeds {
-    marching.longer_spread_extends(grid, speeds, seeds, [], short, long)
+    marching.longer_spread_extends(grid, speeds, seeds, :plain, short, long)
   }
 }
 
@@ -202,7 +202,7 @@ pub proof fn limit_changes_nothing_else(
       and march(grid, speeds, sources, long) returns full
       and seeds_of(grid, speeds, sources) returns seeds {
     labels = labels_of(sources)
-    marching.longer_spread_extends(grid, speeds, seeds, [], short, long)
+    marching.longer_spread_extends(grid, speeds, seeds, :plain, short, long)
     labeling.owners_are_kept(partial.front, full.front, seeds, labels, partial.owners, full.owners)
     if grid.index(cell) is some(index) and partial.front.has_settled(index) {
       routing.route_is_kept(

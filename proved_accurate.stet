@@ -181,7 +181,7 @@ pub proof fn limit_changes_nothing_accurate(
   if accurate_march(grid, speeds, sources, short) returns partial
       and accurate_march(grid, speeds, sources, long) returns full
       and place(grid, speeds, sources) returns (seeds, origins) {
-    marching.longer_spread_extends(grid, speeds, seeds, origins, short, long)
+    marching.longer_spread_extends(grid, speeds, seeds, :accurate(origins), short, long)
     if partial.settled_index(cell) is some(index) {
       routing.route_is_kept(
         partial.front, full.front, partial.owners, full.owners, speeds, index, position,

@@ -117,7 +117,7 @@ pub proof fn limit_changes_no_position(
       and march(grid, speeds, sources, long) returns full
       and seeds_of(grid, speeds, sources) returns seeds {
     labels = labels_of(sources)
-    marching.longer_spread_extends(grid, speeds, seeds, [], short, long)
+    marching.longer_spread_extends(grid, speeds, seeds, :plain, short, long)
     labeling.owners_are_kept(partial.front, full.front, seeds, labels, partial.owners, full.owners)
     position_is_kept(partial, full, position)
   }
@@ -142,7 +142,7 @@ pub proof fn limit_changes_no_accurate_position(
   if accurate_march(grid, speeds, sources, short) returns partial
       and accurate_march(grid, speeds, sources, long) returns full
       and place(grid, speeds, sources) returns (seeds, origins) {
-    marching.longer_spread_extends(grid, speeds, seeds, origins, short, long)
+    marching.longer_spread_extends(grid, speeds, seeds, :accurate(origins), short, long)
     position_is_kept(partial, full, position)
   }
 }

@@ -55,15 +55,23 @@ pub fn owners(front: Front, seeds: [Seed], labels: [Label]) -> List<Int> {
 
 // Does the same for an accurate front, which chose each cell's source as it went.
 pub fn owners_by_origin(front: Front, labels: [Label]) -> List<Int> {
-  proved require labels.size == front.origins.size and front.is_traceable()
+  proved require front.is_accurate() and front.is_traceable()
+  proved require labels.size == front.origins().size
   claim follow_the_front(result, front)
-  claim if front.is_accurate() {
-    every index, owner in result { owner == labels[front.ray(index).origin] }
+  claim every index, owner in result {
+    if front.has_settled(index) { owner == labels[front.ray(index).origin] }
   }
 
-  // With no sources, there are no rays.
-  if labels.is_empty() { return List.filled(front.grid.cell_count, 0) }
-  List.filled_by(front.grid.cell_count, index => labels[front.ray(index).origin])
+  var owners = List.filled(front.grid.cell_count, 0)
+  for at, index in front.order {
+    invariant every other, owner in owners {
+      if front.rank(other) < at { owner == labels[front.ray(other).origin] }
+    }
+
+    owners[index] = labels[front.ray(index).origin]
+  }
+
+  owners
 }
 
 // Returns a stake for each cell, which has a seed's label wherever one set the cell's time.

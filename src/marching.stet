@@ -1,6 +1,7 @@
-// Fast marching, which settles cells in order of arrival.
+// Fast marching, which settles cells in order of arrival. Both marches share the queue and the
+// loop, and differ in how they time a step. What only the accurate one has is in tracks.stet.
 
-part marching_rules, marching_proofs
+part tracks, marching_rules, marching_proofs
 
 import ./grids { Grid }
 import ./problems { Problem }
@@ -9,6 +10,9 @@ import ./stencils { Stencil }
 
 // A cell where the front starts, and when. The time is infinite if it has overflowed.
 pub data Seed { index: Size, time: F64 } where time >= F64.min_value()
+
+// Which march to run. The accurate one has an origin for each seed.
+pub type Method = plain | accurate([Origin])
 
 // An offset along one axis, to a neighbor or to none.
 pub type Step = i8 where -1 <= it <= 1
@@ -27,32 +31,28 @@ type Slot { stage: Stage = :untouched, time: F64 = F64.infinity(), upwind: Upwin
 // A cell is queued again whenever its time improves, and its older entries are skipped.
 type Entry { time: F64, index: Size }
 
-// A front that has spread over a grid. `order` lists the cells as they were settled. An
-// accurate front has an origin for each seed and a ray for each cell, and a plain one has neither.
+// A front that has spread over a grid. `order` lists the cells as they were settled. Only the
+// accurate march keeps tracks.
 pub type Front {
   pub readonly grid: Grid,
   pub readonly order: List<Size>,
-  pub readonly origins: List<Origin>,
   slots: List<Slot>,
-  rays: List<Ray>,
   queue: Heap<Entry>,
+  tracks: Tracks?,
 }
   where slots.size == grid.cell_count
     and order.size <= grid.cell_count
-    and rays.size == if origins.is_empty() { 0 } else { grid.cell_count }
-  claim every ray in @rays { ray.origin < @origins.size }
+    and (tracks?.fit(grid) else true)
+  claim @can_be_touched() or every slot in @slots { slot.stage is :untouched }
 
 // Settles every cell that the front reaches at or before `limit`.
-pub fn spread(grid: Grid, speeds: [F64], seeds: [Seed], origins: [Origin], limit: F64) -> Front
+pub fn spread(grid: Grid, speeds: [F64], seeds: [Seed], method: Method, limit: F64) -> Front
     fails Problem {
   require speeds.size == grid.cell_count
   proved require are_speeds(speeds) and not limit.is_nan()
   proved require every seed in seeds { is_seed(seed, speeds) }
-  proved require origins.is_empty() or origins.size == seeds.size
-  claim if succeeds {
-    identical(result.grid, grid) and identical(result.origins, origins)
-  }
-
+  proved require method.fits(seeds)
+  claim if succeeds { identical(result.grid, grid) and result.is_by(method) }
   claim if succeeds { result.settles_in_order() and result.avoids_walls(speeds) }
   claim if succeeds { result.grows_from(seeds) and result.leads_back() }
   claim if succeeds { result.keeps_up_with(seeds) and result.starts_at(seeds) }
@@ -61,24 +61,21 @@ pub fn spread(grid: Grid, speeds: [F64], seeds: [Seed], origins: [Origin], limit
   claim if succeeds and limit == F64.infinity() { result.is_finished() }
 
   claim if succeeds {
-    identical(
-      run(seeded(grid, speeds, seeds, origins), speeds, Stencils(grid), limit),
-      some(result),
-    )
+    identical(run(seeded(grid, speeds, seeds, method), speeds, Stencils(grid), limit), some(result))
   }
 
   claim if succeeds { result.stops_at(limit) }
   claim succeeds or (limit == F64.infinity() and fails :overflow(_))
   claim terminates
 
-  var front = seeded(grid, speeds, seeds, origins)
+  var front = seeded(grid, speeds, seeds, method)
   spec start = front
   stencils = Stencils(grid)
   while front.queue.peek() is some(entry) and entry.time <= limit {
     invariant identical(front.grid, grid) and front.has_reached(limit)
     invariant front.is_sound(speeds) and front.has_entries()
     invariant front.floods(seeds, speeds)
-    invariant identical(front.origins, origins) and front.credits(seeds)
+    invariant front.is_by(method) and front.credits(seeds)
     invariant front.leads_back() and front.keeps_up_with(seeds) and front.starts_at(seeds)
     invariant identical(run(front, speeds, stencils, limit), run(start, speeds, stencils, limit))
     decreases (front.grid.cell_count - front.order.size, front.queue.size)
@@ -98,31 +95,32 @@ pub fn spread(grid: Grid, speeds: [F64], seeds: [Seed], origins: [Origin], limit
   front
 }
 
-fn seeded(grid: Grid, speeds: [F64], seeds: [Seed], origins: [Origin]) -> Front {
+fn seeded(grid: Grid, speeds: [F64], seeds: [Seed], method: Method) -> Front {
   proved require speeds.size == grid.cell_count and are_speeds(speeds)
   proved require every seed in seeds { is_seed(seed, speeds) }
-  proved require origins.is_empty() or origins.size == seeds.size
+  proved require method.fits(seeds)
   claim identical(result.grid, grid) and result.order.is_empty()
-  claim identical(result.origins, origins) and result.credits(seeds)
+  claim result.is_by(method) and result.credits(seeds)
   claim result.is_sound(speeds) and result.has_entries()
   claim result.grows_from(seeds) and result.leads_back()
   claim result.keeps_up_with(seeds) and result.starts_at(seeds)
 
-  ray_count = if origins.is_empty() { 0 } else { speeds.size }
-  var front = Front {
-    grid,
-    order: [],
-    origins,
-    slots: List.filled(speeds.size, Slot {}),
-    rays: List.filled(ray_count, Ray { origin: 0, top_speed: 0.0 }),
-    queue: Heap(),
+  tracks = match method {
+    :plain => none
+    :accurate(origins) => some(Tracks(origins, speeds.size))
   }
 
-  for origin, seed in seeds {
-    invariant every at in 0..origin { front.is_due_by(seeds[at].index, seeds[at].time) }
+  slots = List.filled(speeds.size, Slot {})
+  var front = Front { grid, order: [], slots, queue: Heap(), tracks }
+  for source, seed in seeds {
+    invariant every at in 0..source { front.is_due_by(seeds[at].index, seeds[at].time) }
 
-    ray = Ray { origin, top_speed: speeds[seed.index] }
-    front.offer_estimate(seed.index, Estimate { time: seed.time, upwind: Upwind {}, ray })
+    if front.is_accurate() {
+      ray = Ray { origin: source, top_speed: speeds[seed.index] }
+      front.offer_estimate(seed.index, Estimate { time: seed.time, upwind: Upwind {}, ray })
+    } else {
+      front.offer(seed.index, seed.time, Upwind {})
+    }
   }
 
   front
@@ -153,21 +151,14 @@ pub fn Front.is_settled(self, index: Size) -> Bool {
   @slots[index].stage is :settled
 }
 
-pub fn Front.is_accurate(self) -> Bool { not @origins.is_empty() }
-
-pub fn Front.ray(self, index: Size) -> Ray {
-  proved require @is_accurate() and index < @grid.cell_count
-  claim result.origin < @origins.size
-
-  @rays[index]
-}
+pub fn Front.is_accurate(self) -> Bool { @tracks is not none }
 
 // Returns where and when the front began, for a cell where it starts or any cell of an accurate
 // one.
 pub fn Front.origin(self, index: Size) -> Origin {
   proved require @has_settled(index)
 
-  if @is_accurate() { return @origins[@rays[index].origin] }
+  if @tracks is some(tracks) { return tracks.origins[tracks.rays[index].origin] }
   cell = @grid.cell(index)
   Origin { cell, position: @grid.center(cell), start: @slots[index].time }
 }
@@ -316,55 +307,17 @@ inline fn Front.enter(
   side = @earlier_side(index, across)
   if @is_accurate() {
     @offer_estimate(index, @estimate(index, back, side, across.is_row, speeds))
-  } else if side != 0
+    return
+  }
+
+  // The plain march takes the front to be straight, and goes by the entered cell's speed alone.
+  if side != 0
       and stencil.oblique(speed, now - @slots[index + side * across.stride].time)
         is some(crossing) {
     @offer(index, now + crossing.delay, upwind_of(back, side, crossing.weight, across))
   } else {
     @offer(index, now + stencil.straight(speed), upwind_of(back, 0, 1.0, across))
   }
-}
-
-// Works out an accurate time from the neighbor a step `back`, and any that's a step to the `side`.
-fn Front.estimate(
-  self,
-  index: Size,
-  back: Step,
-  side: Step,
-  is_side_in_row: Bool,
-  speeds: [F64],
-) -> Estimate {
-  spec from = index + back * if is_side_in_row { @grid.columns } else { 1 }
-  spec beside = index + side * if is_side_in_row { 1 } else { @grid.columns }
-  spec spacing = if is_side_in_row { @grid.dy } else { @grid.dx }
-
-  proved require @is_accurate() and are_speeds(speeds) and @avoids_walls(speeds)
-  proved require index < speeds.size and speeds[index] > 0.0
-  proved require @has_settled(from) and @slots[from].time.is_finite()
-  proved require side == 0 or @has_settled(beside)
-  claim @slots[from].time
-    <= result.time
-    <= @slots[from].time + spacing / min(speeds[index], speeds[from])
-  claim if is_side_in_row {
-    result.upwind.y == back and (result.upwind.x == side or result.upwind.x == 0)
-  } else {
-    result.upwind.x == back and (result.upwind.y == side or result.upwind.y == 0)
-  }
-
-  claim back == 0 or @has_upwind_origin(index, result.upwind, result.ray.origin)
-
-  target = Target { grid: @grid, cell: @grid.cell(index), speed: speeds[index] }
-  latest = @neighbor(index, not is_side_in_row, back, speeds)
-  other = if side == 0 { none } else { some(@neighbor(index, is_side_in_row, side, speeds)) }
-  rays.estimate(target, latest, other, @origins)
-}
-
-fn Front.neighbor(self, index: Size, is_in_row: Bool, step: Step, speeds: [F64]) -> Neighbor {
-  proved require @is_accurate() and speeds.size == @slots.size
-  proved require @has_settled(index + step * if is_in_row { 1 } else { @grid.columns })
-
-  at = index + step * if is_in_row { 1 } else { @grid.columns }
-  Neighbor { is_in_row, step, time: @slots[at].time, speed: speeds[at], ray: @rays[at] }
 }
 
 fn upwind_of(back: Step, side: Step, back_weight: F64, across: Line) -> Upwind {
@@ -388,22 +341,13 @@ fn Front.earlier_side(self, index: Size, line: Line) -> Step {
   if has_previous { -1 } else { 0 }
 }
 
-// Offers a time, and in an accurate march keeps the ray of the one that's taken.
-inline fn Front.offer_estimate(edit self, index: Size, estimate: Estimate) {
-  proved require @can_offer(index, estimate.time)
-  proved require not @is_accurate() or estimate.ray.origin < @origins.size
-
-  if @is_accurate() and @slots[index].would_take(estimate.time) { @rays[index] = estimate.ray }
-  @offer(index, estimate.time, estimate.upwind)
-}
-
 fn Slot.would_take(self, time: F64) -> Bool { @stage is :untouched or time < @time }
 
 // Queues a cell that isn't settled, unless it's already due as early.
 fn Front.offer(edit self, index: Size, time: F64, upwind: Upwind) {
-  proved require @can_offer(index, time)
+  proved require @can_offer(index, time) and @can_be_touched()
   claim @keeps_settled(old self) and @is_ordered() and @has_entries()
-  claim identical(@rays, old @rays)
+  claim identical(@tracks, old @tracks)
   spec was = (old @slots)[index]
 
   claim @slots[index].stage is :queued

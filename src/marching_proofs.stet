@@ -62,19 +62,19 @@ pub proof fn longer_spread_extends(
   grid: Grid,
   speeds: [F64],
   seeds: [Seed],
-  origins: [Origin],
+  method: Method,
   short: F64,
   long: F64,
 ) {
   require speeds.size == grid.cell_count and are_speeds(speeds) and short <= long
   require every seed in seeds { is_seed(seed, speeds) }
-  require origins.is_empty() or origins.size == seeds.size
-  claim if spread(grid, speeds, seeds, origins, short) returns a
-      and spread(grid, speeds, seeds, origins, long) returns b {
+  require method.fits(seeds)
+  claim if spread(grid, speeds, seeds, method, short) returns a
+      and spread(grid, speeds, seeds, method, long) returns b {
     b.extends(a) and b.adds_nothing_by(short, a)
   }
 
-  if seeded(grid, speeds, seeds, origins) returns start {
+  if seeded(grid, speeds, seeds, method) returns start {
     longer_run_extends(start, speeds, Stencils(grid), short, long)
   }
 }

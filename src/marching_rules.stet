@@ -10,6 +10,32 @@ pub spec fn is_seed(seed: Seed, speeds: [F64]) -> Bool {
   seed.index < speeds.size and speeds[seed.index] != 0.0
 }
 
+pub spec fn Method.fits(self, seeds: [Seed]) -> Bool {
+  match self {
+    :plain => true
+    :accurate(origins) => origins.size == seeds.size
+  }
+}
+
+pub spec fn Front.is_by(self, method: Method) -> Bool {
+  match method {
+    :plain => not @is_accurate()
+    :accurate(origins) => @is_accurate() and identical(@origins(), origins)
+  }
+}
+
+// A plain front has none of these two, so a rule about each of them holds for it too.
+pub spec fn Front.origins(self) -> [Origin] {
+  if @tracks is some(tracks) { tracks.origins } else { [] }
+}
+
+spec fn Front.rays(self) -> [Ray] {
+  if @tracks is some(tracks) { tracks.rays } else { [] }
+}
+
+// Each cell that an accurate front touches needs a ray from some origin.
+spec fn Front.can_be_touched(self) -> Bool { not @is_accurate() or @origins().size > 0 }
+
 // `order` has each settled cell once, and no others, in nondecreasing time.
 pub spec fn Front.settles_in_order(self) -> Bool {
   (every index in @order { index < @slots.size and @is_settled(index) })
@@ -83,10 +109,11 @@ spec fn Front.keeps_settled(self, before: Front) -> Bool {
 
 // A cell's ray is final once it's settled.
 spec fn Front.keeps_rays(self, before: Front) -> Bool {
-  identical(@origins, before.origins)
-    and @rays.size == before.rays.size
-    and every index, ray in before.rays {
-      if before.has_settled(index) { identical(@rays[index], ray) }
+  @is_accurate() == before.is_accurate()
+    and identical(@origins(), before.origins())
+    and @rays().size == before.rays().size
+    and every index, ray in before.rays() {
+      if before.has_settled(index) { identical(@rays()[index], ray) }
     }
 }
 
@@ -162,7 +189,7 @@ pub spec fn Front.points_downhill(self, index: Int, upwind: Upwind) -> Bool {
 // passed on from there.
 pub spec fn Front.leads_back(self) -> Bool {
   (every index, slot in @slots { @points_downhill(index, slot.upwind) })
-    and every index, ray in @rays {
+    and every index, ray in @rays() {
       @slots[index].upwind.is_start() or @has_upwind_origin(index, @slots[index].upwind, ray.origin)
     }
 }
@@ -173,7 +200,7 @@ spec fn Front.has_upwind_origin(self, index: Int, upwind: Upwind, origin: Int) -
 }
 
 spec fn Front.has_origin(self, index: Int, origin: Int) -> Bool {
-  0 <= index < @rays.size and @rays[index].origin == origin
+  0 <= index < @rays().size and @rays()[index].origin == origin
 }
 
 // This is all that labels and routes need of a front.
@@ -202,7 +229,7 @@ pub spec fn Front.starts_at(self, seeds: [Seed]) -> Bool {
 
 // Where an accurate front starts, its origin is the first of the seeds that set the cell's time.
 pub spec fn Front.credits(self, seeds: [Seed]) -> Bool {
-  every index, ray in @rays {
+  every index, ray in @rays() {
     slot = @slots[index]
     if slot.stage is not :untouched and slot.upwind.is_start() {
       ray.origin < seeds.size
@@ -229,7 +256,7 @@ pub spec fn Front.waits_for_a_seed(self, seeds: [Seed]) -> Bool {
 spec fn Front.improves_on(self, before: Front) -> Bool {
   @slots.size == before.slots.size
     and (every index, slot in @slots { slot.improves_on(before.slots[index]) })
-    and every index, ray in @rays {
+    and every index, ray in @rays() {
       if @slots[index].upwind.is_start() { before.has_origin(index, ray.origin) }
     }
 }

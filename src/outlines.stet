@@ -19,7 +19,7 @@ pub fn signed_distances(grid: Grid, levels: [F64], limit: F64) -> List<F64> fail
 
   // One march serves both sides, since a front that crosses the outline finds a seed there already.
   speeds = unit_speeds(grid)
-  front = marching.spread(grid, speeds, outline_seeds(grid, levels), [], limit)
+  front = marching.spread(grid, speeds, outline_seeds(grid, levels), :plain, limit)
   distances = List.filled_by(grid.cell_count, index => {
     distance = front.time(index) else F64.infinity()
     if levels[index] < 0.0 { -distance } else { distance }

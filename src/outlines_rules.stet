@@ -104,6 +104,6 @@ pub proof fn limit_only_cuts(grid: Grid, levels: [F64], short: F64, long: F64) {
   }
 
   if outline_seeds(grid, levels) returns seeds and unit_speeds(grid) returns speeds {
-    marching.longer_spread_extends(grid, speeds, seeds, [], short, long)
+    marching.longer_spread_extends(grid, speeds, seeds, :plain, short, long)
   }
 }
