@@ -15,7 +15,7 @@ import ./src/outlines
 import ./src/problems
 import ./src/rays { Origin }
 import ./src/routing
-import ./src/sampling
+import ./src/sampling { Sampler }
 import ./src/shortening { Terms }
 
 pub type Cell = grids.Cell
@@ -33,9 +33,9 @@ pub data PointSource { position: Position, label: Int = 0, start: F64 = 0.0 }
 
 // What a march found. A cell that wasn't settled is unreached: it has zero speed, is cut off from
 // every source, lies past the time limit or is off the grid.
-pub type Arrivals { front: Front, owners: List<Int>, speeds: List<F64>, latest_starts: List<F64> }
+pub type Arrivals { front: Front, owners: List<Int>, speeds: List<F64>, sampler: Sampler }
   claim routing.can_trace(@front, @owners) and @front.avoids_walls(@speeds)
-  claim @front.is_accurate() or sampling.are_latest_starts(@latest_starts, @front)
+  claim @sampler.suits(@front)
 
 // Spreads a front from the sources, and settles every cell that it reaches at or before `limit`.
 // `speeds` has a speed for each cell, row by row, and the front never enters one where it's zero.
@@ -120,8 +120,8 @@ pub fn march(grid: Grid, speeds: [F64], sources: [Source], limit: F64 = F64.infi
   seeds = seeds_of(grid, speeds, sources)
   front = marching.spread(grid, speeds, seeds, :plain, limit)
   owners = labeling.owners(front, seeds, labels_of(sources))
-  latest_starts = sampling.latest_starts(front)
-  Arrivals { front, owners, speeds, latest_starts }
+  sampler = Sampler.plain(sampling.latest_starts(front))
+  Arrivals { front, owners, speeds, sampler }
 }
 
 // Does what `march` does, from sources at any positions, and allows for the curve of each front. A
@@ -199,8 +199,7 @@ pub fn accurate_march(
   (seeds, origins) = place(grid, speeds, sources)
   front = marching.spread(grid, speeds, seeds, :accurate(origins), limit)
   owners = labeling.owners_by_origin(front, sources.map(source => Label(source.label)))
-  latest_starts = sampling.latest_starts(front)
-  Arrivals { front, owners, speeds, latest_starts }
+  Arrivals { front, owners, speeds, sampler: :accurate }
 }
 
 // Returns when the front reached the cell's center, or none if the cell is unreached.
@@ -210,7 +209,7 @@ pub fn Arrivals.time(self, cell: Cell) -> F64? { @front.time(try @front.grid.ind
 // past the limit.
 pub fn Arrivals.time_at(self, position: Position) -> F64? {
   index = try @settled_index(try @front.grid.cell_at(position))
-  sampling.time(@front, @speeds, @latest_starts, index, position)
+  @sampler.time(@front, @speeds, index, position)
 }
 
 fn Arrivals.settled_index(self, cell: Cell) -> Size? {

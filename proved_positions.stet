@@ -41,7 +41,7 @@ pub proof fn position_waits_for_its_source(
       and arrivals.settled_index(cell) is some(index) {
     (front, labels) = (arrivals.front, labels_of(sources))
     sampling.plain_label_has_started(
-      front, seeds, labels, arrivals.owners, speeds, arrivals.latest_starts, index, position,
+      front, seeds, labels, arrivals.owners, speeds, arrivals.sampler, index, position,
     )
   }
 }
@@ -66,8 +66,7 @@ pub proof fn accurate_position_waits_for_its_source(
       and arrivals.settled_index(cell) is some(index) {
     marching.origin_was_due(arrivals.front, seeds, index)
     source = sources[arrivals.front.ray(index).origin]
-    prove source.start
-      <= sampling.time(arrivals.front, speeds, arrivals.latest_starts, index, position)
+    prove source.start <= arrivals.sampler.time(arrivals.front, speeds, index, position)
   }
 }
 
@@ -166,8 +165,7 @@ proof fn position_is_kept(partial: Arrivals, full: Arrivals, position: Position)
   if partial.front.grid.cell_at(position) is some(cell)
       and partial.settled_index(cell) is some(index) {
     sampling.time_is_kept(
-      partial.front, full.front, partial.speeds, partial.latest_starts, full.latest_starts, index,
-      position,
+      partial.front, full.front, partial.speeds, partial.sampler, full.sampler, index, position,
     )
     routing.route_is_kept(
       partial.front, full.front, partial.owners, full.owners, partial.speeds, index, position,

@@ -2,7 +2,14 @@
 
 part of sampling
 
-pub spec fn are_latest_starts(starts: [F64], front: Front) -> Bool {
+pub spec fn Sampler.suits(self, front: Front) -> Bool {
+  match self {
+    :plain(starts) => not front.is_accurate() and are_latest_starts(starts, front)
+    :accurate => front.is_accurate()
+  }
+}
+
+spec fn are_latest_starts(starts: [F64], front: Front) -> Bool {
   starts.size == front.grid.cell_count and every index, start in starts {
     if front.has_settled(index) { identical(start, latest_start(front, index)) }
   }
@@ -30,18 +37,20 @@ pub proof fn plain_label_has_started(
   labels: [Label],
   owners: [Int],
   speeds: [F64],
-  starts: [F64],
+  sampler: Sampler,
   index: Size,
   position: Position,
 ) {
-  require speeds.size == front.grid.cell_count and are_latest_starts(starts, front)
+  require speeds.size == front.grid.cell_count and sampler.suits(front)
   require not front.is_accurate() and is_labeled(front, seeds, labels, owners)
   require front.has_settled(index) and is_positive(speeds[index]) and position.is_finite()
-  claim has_started(seeds, labels, owners[index], time(front, speeds, starts, index, position))
+  claim has_started(seeds, labels, owners[index], sampler.time(front, speeds, index, position))
 
   label_starts_by_the_latest(front, seeds, labels, owners, index)
-  prove every estimate: F64 {
-    estimate.is_nan() or has_started(seeds, labels, owners[index], max(estimate, starts[index]))
+  if sampler is :plain(starts) {
+    prove every estimate: F64 {
+      estimate.is_nan() or has_started(seeds, labels, owners[index], max(estimate, starts[index]))
+    }
   }
 }
 
@@ -86,18 +95,17 @@ pub proof fn time_is_kept(
   partial: Front,
   full: Front,
   speeds: [F64],
-  before: [F64],
-  after: [F64],
+  before: Sampler,
+  after: Sampler,
   index: Size,
   position: Position,
 ) {
   require partial.is_traceable() and full.is_traceable() and full.extends(partial)
   require partial.has_settled(index) and speeds.size == partial.grid.cell_count
-  require partial.is_accurate()
-    or (are_latest_starts(before, partial) and are_latest_starts(after, full))
+  require before.suits(partial) and after.suits(full)
   claim identical(
-    time(partial, speeds, before, index, position),
-    time(full, speeds, after, index, position),
+    before.time(partial, speeds, index, position),
+    after.time(full, speeds, index, position),
   )
 
   center = partial.grid.center(partial.grid.cell(index))
