@@ -9,11 +9,11 @@ must terminate
 part proved, proved_accurate, proved_positions, proved_short_routes
 
 import ./src/grids
-import ./src/labeling { Label }
-import ./src/marching { Front, Seed }
+import ./src/inputs { AccurateStart, PlainStart, is_good_march, is_march_fault, value_at }
+import ./src/labeling
+import ./src/marching { Front }
 import ./src/outlines
 import ./src/problems
-import ./src/rays { Origin }
 import ./src/routing
 import ./src/sampling { Sampler }
 import ./src/shortening { Terms }
@@ -41,17 +41,19 @@ pub type Arrivals { front: Front, owners: List<Int>, speeds: List<F64>, sampler:
 // `speeds` has a speed for each cell, row by row, and the front never enters one where it's zero.
 pub fn march(grid: Grid, speeds: [F64], sources: [Source], limit: F64 = F64.infinity()) -> Arrivals
     fails Problem {
+  spec sites = inputs.sites(grid, sources)
+
   claim terminates
 
   // Bad input is refused, and good input only if a time overflows, which a finite limit rules out.
-  claim if is_good_input(grid, speeds, sources) and not limit.is_nan() {
+  claim if is_good_march(grid, speeds, sites) and not limit.is_nan() {
     succeeds or (limit == F64.infinity() and fails :overflow(_))
   } else {
     fails
   }
 
   // A refusal of the input names a fault that it really has.
-  claim if fails Problem(problem) { is_march_fault(problem, grid, speeds, sources, limit) }
+  claim if fails Problem(problem) { is_march_fault(problem, grid, speeds, sites, limit) }
 
   // Cells are settled once each, in nondecreasing time.
   claim if succeeds {
@@ -115,11 +117,11 @@ pub fn march(grid: Grid, speeds: [F64], sources: [Source], limit: F64 = F64.infi
 
   proof grids.all_neighbors_are_beside(grid)
 
-  check_speeds(grid, speeds)
-  if limit.is_nan() { fail :bad_limit }
-  seeds = seeds_of(grid, speeds, sources)
+  inputs.check_speeds(grid, speeds)
+  inputs.check_limit(limit)
+  PlainStart { seeds, labels } = inputs.plain_start(grid, speeds, sources)
   front = marching.spread(grid, speeds, seeds, :plain, limit)
-  owners = labeling.owners(front, seeds, labels_of(sources))
+  owners = labeling.owners(front, seeds, labels)
   sampler = Sampler.plain(sampling.latest_starts(front))
   Arrivals { front, owners, speeds, sampler }
 }
@@ -132,17 +134,19 @@ pub fn accurate_march(
   sources: [PointSource],
   limit: F64 = F64.infinity(),
 ) -> Arrivals fails Problem {
+  spec sites = inputs.point_sites(grid, sources)
+
   claim terminates
 
   // Bad input is refused, and good input only if a time overflows, which a finite limit rules out.
-  claim if is_good_accurate_input(grid, speeds, sources) and not limit.is_nan() {
+  claim if is_good_march(grid, speeds, sites) and not limit.is_nan() {
     succeeds or (limit == F64.infinity() and fails :overflow(_))
   } else {
     fails
   }
 
   // A refusal of the input names a fault that it really has.
-  claim if fails Problem(problem) { is_accurate_fault(problem, grid, speeds, sources, limit) }
+  claim if fails Problem(problem) { is_march_fault(problem, grid, speeds, sites, limit) }
 
   // Cells are settled once each, in nondecreasing time.
   claim if succeeds {
@@ -194,11 +198,11 @@ pub fn accurate_march(
 
   proof grids.all_neighbors_are_beside(grid)
 
-  check_speeds(grid, speeds)
-  if limit.is_nan() { fail :bad_limit }
-  (seeds, origins) = place(grid, speeds, sources)
+  inputs.check_speeds(grid, speeds)
+  inputs.check_limit(limit)
+  AccurateStart { seeds, origins, labels } = inputs.accurate_start(grid, speeds, sources)
   front = marching.spread(grid, speeds, seeds, :accurate(origins), limit)
-  owners = labeling.owners_by_origin(front, sources.map(source => Label(source.label)))
+  owners = labeling.owners_by_origin(front, labels)
   Arrivals { front, owners, speeds, sampler: :accurate }
 }
 
@@ -349,7 +353,7 @@ pub fn signed_distances(grid: Grid, levels: [F64], limit: F64 = F64.infinity()) 
   }
 
   // A refusal of the input names a fault that it really has.
-  claim if fails Problem(problem) { is_distances_fault(problem, grid, levels, limit) }
+  claim if fails Problem(problem) { inputs.is_distances_fault(problem, grid, levels, limit) }
 
   // A distance is never on the wrong side of the outline, and is infinite if it's over the limit.
   claim if succeeds {
@@ -377,177 +381,7 @@ pub fn signed_distances(grid: Grid, levels: [F64], limit: F64 = F64.infinity()) 
     every distance in result { distance.abs() == F64.infinity() }
   }
 
-  if levels.size != grid.cell_count { fail :wrong_count(grid.cell_count, levels.size) }
-  if levels.find_where(level => not level.is_finite()) is some(index) {
-    fail :bad_level(grid.cell(index))
-  }
-
-  if limit.is_nan() { fail :bad_limit }
+  inputs.check_levels(grid, levels)
+  inputs.check_limit(limit)
   outlines.signed_distances(grid, levels, limit)
-}
-
-fn check_speeds(grid: Grid, speeds: [F64]) fails Problem {
-  if speeds.size != grid.cell_count { fail :wrong_count(grid.cell_count, speeds.size) }
-  if speeds.find_where(speed => not (speed >= 0.0 and speed.is_finite())) is some(index) {
-    fail :bad_speed(grid.cell(index))
-  }
-}
-
-fn seeds_of(grid: Grid, speeds: [F64], sources: [Source]) -> List<Seed> fails Problem {
-  require speeds.size == grid.cell_count
-  claim if succeeds { are_seeds_of(result, grid, speeds, sources) }
-
-  var seeds = List<Seed>()
-  for position, source in sources {
-    invariant are_seeds_of(seeds, grid, speeds, sources[..position])
-
-    index = grid.index(source.cell) else fail :source_off_grid(position)
-    if speeds[index] == 0.0 { fail :source_blocked(position) }
-    if not source.start.is_finite() { fail :bad_start(position) }
-    seeds.push(Seed { index, time: source.start })
-  }
-
-  seeds
-}
-
-fn place(grid: Grid, speeds: [F64], sources: [PointSource]) -> (List<Seed>, List<Origin>)
-    fails Problem {
-  require speeds.size == grid.cell_count
-  proved require marching.are_speeds(speeds)
-  claim if succeeds { are_placed(result.0, result.1, grid, speeds, sources) }
-  claim succeeds == is_good_accurate_input(grid, speeds, sources)
-  claim if fails Problem(problem) { is_source_fault(problem, grid, speeds, sources) }
-
-  var seeds = List<Seed>(), origins = List<Origin>()
-  for at, source in sources {
-    cell = grid.cell_at(source.position) else fail :source_off_grid(at)
-    index = grid.index(cell) else fail :source_off_grid(at)
-    if speeds[index] == 0.0 { fail :source_blocked(at) }
-    if not source.start.is_finite() { fail :bad_start(at) }
-
-    origin = Origin { cell, position: source.position, start: source.start }
-    seeds.push(Seed { index, time: origin.time_at(grid.center(cell), speeds[index]) })
-    origins.push(origin)
-  }
-
-  (seeds, origins)
-}
-
-fn labels_of(sources: [Source]) -> List<Label> { sources.map(source => Label(source.label)) }
-
-spec fn is_good_input(grid: Grid, speeds: [F64], sources: [Source]) -> Bool {
-  speeds.size == grid.cell_count and marching.are_speeds(speeds) and every source in sources {
-    source.start.is_finite() and grid.index(source.cell) is some(index) and speeds[index] > 0.0
-  }
-}
-
-spec fn is_march_fault(
-  problem: Problem,
-  grid: Grid,
-  speeds: [F64],
-  sources: [Source],
-  limit: F64,
-) -> Bool {
-  match problem {
-    :wrong_count(expected, given) =>
-      expected == grid.cell_count and given == speeds.size and given != expected
-    :bad_speed(cell) =>
-      value_at(cell, grid, speeds) is some(speed) and (speed < 0.0 or not speed.is_finite())
-    :source_off_grid(at) => sources.get(at) is some(source) and grid.index(source.cell) is none
-    :source_blocked(at) =>
-      sources.get(at) is some(source) and value_at(source.cell, grid, speeds) == 0.0
-    :bad_start(at) => sources.get(at) is some(source) and not source.start.is_finite()
-    :bad_limit => limit.is_nan()
-    :overflow(_) => limit == F64.infinity() and is_good_input(grid, speeds, sources)
-    else => false
-  }
-}
-
-spec fn is_good_accurate_input(grid: Grid, speeds: [F64], sources: [PointSource]) -> Bool {
-  speeds.size == grid.cell_count and marching.are_speeds(speeds) and every source in sources {
-    source.start.is_finite()
-      and grid.cell_at(source.position) is some(cell)
-      and value_at(cell, grid, speeds) is some(speed)
-      and speed > 0.0
-  }
-}
-
-spec fn is_accurate_fault(
-  problem: Problem,
-  grid: Grid,
-  speeds: [F64],
-  sources: [PointSource],
-  limit: F64,
-) -> Bool {
-  if problem is :overflow(_) {
-    return limit == F64.infinity() and is_good_accurate_input(grid, speeds, sources)
-  }
-
-  is_source_fault(problem, grid, speeds, sources)
-    or is_march_fault(problem, grid, speeds, [], limit)
-}
-
-spec fn is_source_fault(
-  problem: Problem,
-  grid: Grid,
-  speeds: [F64],
-  sources: [PointSource],
-) -> Bool {
-  match problem {
-    :source_off_grid(at) =>
-      sources.get(at) is some(source) and grid.cell_at(source.position) is none
-    :source_blocked(at) => sources.get(at) is some(source)
-      and grid.cell_at(source.position) is some(cell)
-      and value_at(cell, grid, speeds) == 0.0
-    :bad_start(at) => sources.get(at) is some(source) and not source.start.is_finite()
-    else => false
-  }
-}
-
-spec fn is_distances_fault(problem: Problem, grid: Grid, levels: [F64], limit: F64) -> Bool {
-  match problem {
-    :wrong_count(expected, given) =>
-      expected == grid.cell_count and given == levels.size and given != expected
-    :bad_level(cell) => value_at(cell, grid, levels) is some(level) and not level.is_finite()
-    :bad_limit => limit.is_nan()
-    :overflow(_) =>
-      limit == F64.infinity() and levels.size == grid.cell_count and outlines.are_levels(levels)
-    else => false
-  }
-}
-
-spec fn value_at(cell: Cell, grid: Grid, values: [F64]) -> F64? { values.get(try grid.index(cell)) }
-
-spec fn are_seeds_of(seeds: [Seed], grid: Grid, speeds: [F64], sources: [Source]) -> Bool {
-  seeds.size == sources.size and every at, seed in seeds {
-    marching.is_seed(seed, speeds)
-      and grid.index(sources[at].cell) == seed.index
-      and sources[at].start == seed.time
-  }
-}
-
-spec fn are_placed(
-  seeds: [Seed],
-  origins: [Origin],
-  grid: Grid,
-  speeds: [F64],
-  sources: [PointSource],
-) -> Bool {
-  seeds.size == sources.size and origins.size == sources.size and every at, source in sources {
-    (seed, origin) = (seeds[at], origins[at])
-    marching.is_seed(seed, speeds)
-      and identical((origin.position, origin.start), (source.position, source.start))
-      and grid.cell_at(source.position) == origin.cell
-      and grid.index(origin.cell) == seed.index
-      and identical(seed.time, origin.time_at(grid.center(origin.cell), speeds[seed.index]))
-      and source.start.is_finite()
-      and source.start <= seed.time
-  }
-}
-
-spec fn Arrivals.ends_at_origin(self, route: [Waypoint]) -> Bool {
-  route.last() is some(end)
-    and @settled_index(end.cell) is some(index)
-    and @front.upwind(index).is_start()
-    and end.is_at(@front.origin(index).position)
 }

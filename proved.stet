@@ -68,10 +68,9 @@ pub proof fn label_is_a_started_source(
   }
 
   if march(grid, speeds, sources, limit) returns arrivals
-      and seeds_of(grid, speeds, sources) returns seeds
+      and inputs.plain_start(grid, speeds, sources) returns PlainStart { seeds, labels }
       and grid.index(cell) is some(index)
       and arrivals.front.has_settled(index) {
-    labels = labels_of(sources)
     labeling.label_has_started(arrivals.front, seeds, labels, arrivals.owners, index)
   }
 }
@@ -94,9 +93,8 @@ pub proof fn source_claims_its_cell(
   }
 
   if march(grid, speeds, sources, limit) returns arrivals
-      and seeds_of(grid, speeds, sources) returns seeds
+      and inputs.plain_start(grid, speeds, sources) returns PlainStart { seeds, labels }
       and position < seeds.size {
-    labels = labels_of(sources)
     labeling.first_seed_wins(arrivals.front, seeds, labels, arrivals.owners, position)
   }
 }
@@ -135,10 +133,9 @@ pub proof fn route_is_open_to_its_source(
   }
 
   if march(grid, speeds, sources, limit) returns arrivals
-      and seeds_of(grid, speeds, sources) returns seeds
+      and inputs.plain_start(grid, speeds, sources) returns PlainStart { seeds, labels }
       and arrivals.route(cell) returns some(route)
       and grid.index(route[route.size - 1].cell) is some(end) {
-    labels = labels_of(sources)
     labeling.start_has_its_label(arrivals.front, seeds, labels, arrivals.owners, end)
     routing.center_is_in_cell(route[0], grid)
     routing.center_is_in_cell(route[route.size - 1], grid)
@@ -165,7 +162,8 @@ pub proof fn limit_changes_no_time(
     }
   }
 
-  if check_speeds(grid, speeds) returns _ and seeds_of(grid, speeds, sources) returns seeds {
+  if inputs.check_speeds(grid, speeds) returns _
+      and inputs.plain_start(grid, speeds, sources) returns PlainStart { seeds, .. } {
     marching.longer_spread_extends(grid, speeds, seeds, :plain, short, long)
   }
 }
@@ -200,8 +198,7 @@ pub proof fn limit_changes_nothing_else(
 
   if march(grid, speeds, sources, short) returns partial
       and march(grid, speeds, sources, long) returns full
-      and seeds_of(grid, speeds, sources) returns seeds {
-    labels = labels_of(sources)
+      and inputs.plain_start(grid, speeds, sources) returns PlainStart { seeds, labels } {
     marching.longer_spread_extends(grid, speeds, seeds, :plain, short, long)
     labeling.owners_are_kept(partial.front, full.front, seeds, labels, partial.owners, full.owners)
     if grid.index(cell) is some(index) and partial.front.has_settled(index) {

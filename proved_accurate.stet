@@ -59,7 +59,7 @@ pub proof fn accurate_label_is_a_due_source(
   }
 
   if accurate_march(grid, speeds, sources, limit) returns arrivals
-      and place(grid, speeds, sources) returns (seeds, _)
+      and inputs.accurate_start(grid, speeds, sources) returns AccurateStart { seeds, .. }
       and arrivals.settled_index(cell) is some(index) {
     marching.origin_was_due(arrivals.front, seeds, index)
   }
@@ -92,7 +92,7 @@ pub proof fn accurate_source_claims_its_cell(
   }
 
   if accurate_march(grid, speeds, sources, limit) returns arrivals
-      and place(grid, speeds, sources) returns (seeds, _)
+      and inputs.accurate_start(grid, speeds, sources) returns AccurateStart { seeds, .. }
       and sources.get(at) is some(source)
       and grid.cell_at(position) is some(cell)
       and arrivals.settled_index(cell) is some(index)
@@ -133,7 +133,7 @@ pub proof fn accurate_route_is_open_to_its_source(
   }
 
   if accurate_march(grid, speeds, sources, limit) returns arrivals
-      and place(grid, speeds, sources) returns (seeds, _)
+      and inputs.accurate_start(grid, speeds, sources) returns AccurateStart { seeds, .. }
       and arrivals.route_from(cell, position) returns some(route)
       and route.last() is some(end)
       and arrivals.settled_index(end.cell) is some(index) {
@@ -180,7 +180,11 @@ pub proof fn limit_changes_nothing_accurate(
 
   if accurate_march(grid, speeds, sources, short) returns partial
       and accurate_march(grid, speeds, sources, long) returns full
-      and place(grid, speeds, sources) returns (seeds, origins) {
+      and inputs.accurate_start(grid, speeds, sources) returns AccurateStart {
+        seeds,
+        origins,
+        ..,
+      } {
     marching.longer_spread_extends(grid, speeds, seeds, :accurate(origins), short, long)
     if partial.settled_index(cell) is some(index) {
       routing.route_is_kept(

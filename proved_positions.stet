@@ -2,6 +2,14 @@
 
 part of fronts
 
+// A route ends exactly where its front began. `route_from` claims this.
+spec fn Arrivals.ends_at_origin(self, route: [Waypoint]) -> Bool {
+  route.last() is some(end)
+    and @settled_index(end.cell) is some(index)
+    and @front.upwind(index).is_start()
+    and end.is_at(@front.origin(index).position)
+}
+
 // A position has a time, a label and a route exactly when its cell was reached. The label is the
 // cell's, the route starts exactly there, and at the center the time is the cell's.
 pub proof fn position_is_reached_with_its_cell(arrivals: Arrivals, position: Position) {
@@ -36,12 +44,11 @@ pub proof fn position_waits_for_its_source(
   }
 
   if march(grid, speeds, sources, limit) returns arrivals
-      and seeds_of(grid, speeds, sources) returns seeds
+      and inputs.plain_start(grid, speeds, sources) returns PlainStart { seeds, labels }
       and grid.cell_at(position) is some(cell)
       and arrivals.settled_index(cell) is some(index) {
-    (front, labels) = (arrivals.front, labels_of(sources))
     sampling.plain_label_has_started(
-      front, seeds, labels, arrivals.owners, speeds, arrivals.sampler, index, position,
+      arrivals.front, seeds, labels, arrivals.owners, speeds, arrivals.sampler, index, position,
     )
   }
 }
@@ -61,7 +68,7 @@ pub proof fn accurate_position_waits_for_its_source(
   }
 
   if accurate_march(grid, speeds, sources, limit) returns arrivals
-      and place(grid, speeds, sources) returns (seeds, _)
+      and inputs.accurate_start(grid, speeds, sources) returns AccurateStart { seeds, .. }
       and grid.cell_at(position) is some(cell)
       and arrivals.settled_index(cell) is some(index) {
     marching.origin_was_due(arrivals.front, seeds, index)
@@ -88,10 +95,10 @@ pub proof fn position_leads_to_its_source(
   }
 
   if march(grid, speeds, sources, limit) returns arrivals
-      and seeds_of(grid, speeds, sources) returns seeds
+      and inputs.plain_start(grid, speeds, sources) returns PlainStart { seeds, labels }
       and arrivals.route_at(position) returns some(route)
       and grid.index(route[route.size - 1].cell) is some(end) {
-    labeling.start_has_its_label(arrivals.front, seeds, labels_of(sources), arrivals.owners, end)
+    labeling.start_has_its_label(arrivals.front, seeds, labels, arrivals.owners, end)
   }
 }
 
@@ -114,8 +121,7 @@ pub proof fn limit_changes_no_position(
 
   if march(grid, speeds, sources, short) returns partial
       and march(grid, speeds, sources, long) returns full
-      and seeds_of(grid, speeds, sources) returns seeds {
-    labels = labels_of(sources)
+      and inputs.plain_start(grid, speeds, sources) returns PlainStart { seeds, labels } {
     marching.longer_spread_extends(grid, speeds, seeds, :plain, short, long)
     labeling.owners_are_kept(partial.front, full.front, seeds, labels, partial.owners, full.owners)
     position_is_kept(partial, full, position)
@@ -140,7 +146,11 @@ pub proof fn limit_changes_no_accurate_position(
 
   if accurate_march(grid, speeds, sources, short) returns partial
       and accurate_march(grid, speeds, sources, long) returns full
-      and place(grid, speeds, sources) returns (seeds, origins) {
+      and inputs.accurate_start(grid, speeds, sources) returns AccurateStart {
+        seeds,
+        origins,
+        ..,
+      } {
     marching.longer_spread_extends(grid, speeds, seeds, :accurate(origins), short, long)
     position_is_kept(partial, full, position)
   }
