@@ -178,7 +178,7 @@ up to four times as long to trace.
 
 ## What's proved
 These hold for every input and both marches, with floating-point rounding taken into account. The
-claims are in fronts.stet, proved*.stet and src/grids.stet.
+claims are in fronts.stet, proved_*.stet and src/grids.stet.
 
 They don't say that a time is near the true one, or that a label and its route belong to the first
 source to arrive. Those are only tested.

@@ -6,7 +6,8 @@ pub module
 must not panic
 must terminate
 
-part proved, proved_accurate, proved_positions, proved_short_routes
+// These hold the rules that take several calls to state.
+part proved_plain, proved_accurate, proved_positions, proved_short_routes, proved_distances
 
 import ./src/grids
 import ./src/inputs { AccurateStart, PlainStart, is_good_march, is_march_fault, value_at }
@@ -87,15 +88,6 @@ pub fn march(grid: Grid, speeds: [F64], sources: [Source], limit: F64 = F64.infi
     every source in sources {
       if source.start <= limit {
         result.time(source.cell) is some(time) and time <= source.start
-      }
-    }
-  }
-
-  // No cell is earlier than every start.
-  claim if succeeds {
-    every cell: Cell {
-      if result.time(cell) is some(time) {
-        any source in sources { source.start <= time }
       }
     }
   }
