@@ -35,8 +35,8 @@ fn refracted(visits: [Visit], speeds: [F64], at: Size, grid: Grid, bound: F64) -
 // A waypoint that's being moved, and those on each side of it.
 type Bend { grid: Grid, visit: Visit, speed: F64, before: Anchor, after: Anchor }
 
-// The point is in cells from the center of the bend's cell.
-type Anchor { point: (F64, F64), speed: F64 }
+// The point is measured from the center of the bend's cell.
+type Anchor { point: Vector, speed: F64 }
 
 // Puts the bend on the side that it shares with a cell, and slides it toward the quickest place.
 fn Bend.slid_along(self, cell: Cell, bound: F64) -> Offset {
@@ -46,11 +46,11 @@ fn Bend.slid_along(self, cell: Cell, bound: F64) -> Offset {
   if cell.row == @visit.cell.row {
     x = if cell.column < @visit.cell.column { -bend_offset } else { bend_offset }
     part = @balance(Offset { x, y: @visit.offset.y }, @grid.dy)
-    Offset { x, y: limited(from.1 + part * (to.1 - from.1), bound) }
+    Offset { x, y: limited(from.toward(to, part).y, bound) }
   } else {
     y = if cell.row < @visit.cell.row { -bend_offset } else { bend_offset }
     part = @balance(Offset { x: @visit.offset.x, y }, @grid.dx)
-    Offset { x: limited(from.0 + part * (to.0 - from.0), bound), y }
+    Offset { x: limited(from.toward(to, part).x, bound), y }
   }
 }
 
@@ -75,8 +75,8 @@ fn Bend.duration(self, offset: Offset) -> F64 {
 type Arm { length: F64, pace: F64 }
 
 fn Bend.arm(self, offset: Offset, anchor: Anchor) -> Arm {
-  (x, y) = anchor.point
-  inside = min(part_within(offset.x, x, 0.5).1, part_within(offset.y, y, 0.5).1)
+  Vector { x, y } = anchor.point
+  inside = min(part_within(offset.x, x, 0.5).high, part_within(offset.y, y, 0.5).high)
   reach = Position((x - offset.x) * @grid.dx, (y - offset.y) * @grid.dy)
   Arm {
     length: Position(0.0, 0.0).distance_to(reach),

@@ -2,6 +2,7 @@
 
 import ./grids { Cell, Grid, Position }
 import ./routing { Waypoint }
+import ./spans { Span, part_within }
 
 pub type Leg { from: Waypoint, to: Waypoint }
 
@@ -35,7 +36,7 @@ pub fn Leg.is_open(self, grid: Grid, speeds: [F64]) -> Bool {
   (a, b) = (@from.cell, @to.cell)
   (low_row, high_row) = (min(a.row, b.row), max(a.row, b.row))
   for column in min(a.column, b.column)..=max(a.column, b.column) {
-    (low, high) = @span_in(column, grid)
+    Span { low, high } = @span_in(column, grid)
     first = (low - clearance).round().to_int_clamped(low_row, high_row)
     last = (high + clearance).round().to_int_clamped(low_row, high_row)
     for row in first..=last {
@@ -48,12 +49,11 @@ pub fn Leg.is_open(self, grid: Grid, speeds: [F64]) -> Bool {
 }
 
 // Returns the least and greatest y of the leg's part in a column, in cells.
-fn Leg.span_in(self, column: Int, grid: Grid) -> (F64, F64) {
+fn Leg.span_in(self, column: Int, grid: Grid) -> Span {
   (from_x, to_x) = (@from.x / grid.dx - F64(column), @to.x / grid.dx - F64(column))
   (from_y, to_y) = (@from.y / grid.dy, @to.y / grid.dy)
-  (enters, leaves) = routing.part_within(from_x, to_x, 0.5 + clearance)
-  (a, b) = (from_y + enters * (to_y - from_y), from_y + leaves * (to_y - from_y))
-  (min(a, b), max(a, b))
+  part = part_within(from_x, to_x, 0.5 + clearance)
+  Span.between(from_y + part.low * (to_y - from_y), from_y + part.high * (to_y - from_y))
 }
 
 // Returns how long it takes to walk the leg, at the speed of each cell on the way.
