@@ -8,9 +8,6 @@ const sharp_ratio = 1.1
 
 fn is_sharp(a: F64, b: F64) -> Bool { max(a, b) > sharp_ratio * min(a, b) }
 
-// A bend is only just inside its cell, since a leg along the border would pay for any more.
-const bend_offset = 0.5 - 1e-7
-
 // Returns a better place for a waypoint that's at a sharp change of speed, or none if it isn't. It
 // keeps within `bound` of the middle of its side.
 fn refracted(visits: [Visit], speeds: [F64], at: Size, grid: Grid, bound: F64) -> Offset? {

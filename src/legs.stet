@@ -1,6 +1,7 @@
 // The straight line between two waypoints, and what lies near it.
 
 import ./grids { Cell, Grid, Position }
+import ./margins { clearance }
 import ./routing { Waypoint }
 import ./spans { Span, part_within }
 
@@ -22,11 +23,6 @@ pub fn Leg.distance_to(self, point: Position) -> F64 {
   if (point.x - to.x) * x + (point.y - to.y) * y >= 0.0 { return to.distance_to(point) }
   ((point.x - from.x) * y - (point.y - from.y) * x).abs()
 }
-
-// A leg counts as touching any cell that it passes this close to, in cells. That's far more than
-// rounding, so it can't slip between walls that meet at a corner. It's less than the gap that a
-// route's waypoints leave, so it can still follow a wall.
-const clearance = 1e-5
 
 // Returns whether the leg keeps off every cell with zero speed. It never leaves the columns and
 // rows between its ends' cells, so an end may be on the very edge of a wall that's outside those.

@@ -6,6 +6,7 @@ part descent, smoothing, bends, routing_rules
 import ./grids { Cell, Grid, Position }
 import ./labeling
 import ./marching { Front, Step }
+import ./margins { bend_offset, max_rounded_offset, max_taut_offset }
 import ./spans { Span, part_within }
 
 // A point on a route, and the cell that it's in. The center of a cell is at x = column * dx and

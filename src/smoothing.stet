@@ -6,10 +6,9 @@ part of routing
 // off center, that would put a kink in a straight line, so all other routes are pulled taut.
 type Easing = rounded | taut
 
-// Waypoints keep just inside their cells, so that a route along a wall doesn't touch it.
 table Easing.max_offset(self) -> F64 {
-  :rounded => 0.49
-  :taut    => 0.4999
+  :rounded => max_rounded_offset
+  :taut    => max_taut_offset
 }
 
 // This many rounds spread a turn over about five waypoints on each side.
