@@ -276,7 +276,7 @@ fn Arrivals.route_from(self, cell: Cell, position: Position) -> List<Waypoint>? 
   claim if result is some(route) { @ends_at_origin(route) }
 
   // Each waypoint on the way is in the cell that it names.
-  claim if result is some(route) { routing.are_placed(route, @front.grid) }
+  claim if result is some(route) { routing.stays_in_cells(route, @front.grid) }
 
   // It keeps to cells with the same label.
   claim if result is some(route) {
@@ -299,9 +299,9 @@ fn Arrivals.route_from(self, cell: Cell, position: Position) -> List<Waypoint>? 
 }
 
 // Returns some of the waypoints of `route`, with the first and the last. Each one that's left out
-// is within `tolerance` of the straight leg that replaces it, and no leg touches a cell with zero
-// speed. The tolerance is a distance, which may be zero or infinite. Returns none if the cell is
-// unreached.
+// is within `tolerance` of the straight leg that replaces it. No leg touches a cell with zero
+// speed, or takes over 5% longer to walk than the part of the route that it replaces. The tolerance
+// is a distance, which may be zero or infinite. Returns none if the cell is unreached.
 pub fn Arrivals.short_route(self, cell: Cell, tolerance: F64) -> List<Waypoint>? fails Problem {
   claim if tolerance < 0.0 or tolerance.is_nan() {
     fails :bad_tolerance

@@ -99,7 +99,7 @@ pub proof fn accurate_source_claims_its_cell(
       and source.due(cell, grid, speeds) == arrivals.time(cell) {
     prove seeds[at].index == index and arrivals.time(cell) == seeds[at].time
     prove arrivals.front.upwind(index).is_start()
-    first = arrivals.front.ray(index).origin
+    first = arrivals.front.ray(index).source
     prove first <= at and seeds[first].index == index
     prove sources[first].due(cell, grid, speeds) == seeds[at].time
   }
@@ -137,7 +137,7 @@ pub proof fn accurate_route_is_open_to_its_source(
       and arrivals.route_from(cell, position) returns some(route)
       and route.last() is some(end)
       and arrivals.settled_index(end.cell) is some(index) {
-    first = arrivals.front.ray(index).origin
+    first = arrivals.front.ray(index).source
     prove seeds[first].index == index and arrivals.time(end.cell) == seeds[first].time
     prove sources[first].due(end.cell, grid, speeds) == seeds[first].time
     prove end.position() == sources[first].position

@@ -76,6 +76,7 @@ pub proof fn label_is_a_started_source(
 }
 
 // A source claims its own cell unless that's reached before it starts. In a tie, the first does.
+// Here alone, `position` is an index in `sources`. An importer may pass it by that name.
 pub proof fn source_claims_its_cell(
   grid: Grid,
   speeds: [F64],

@@ -72,7 +72,7 @@ pub proof fn accurate_position_waits_for_its_source(
       and grid.cell_at(position) is some(cell)
       and arrivals.settled_index(cell) is some(index) {
     marching.origin_was_due(arrivals.front, seeds, index)
-    source = sources[arrivals.front.ray(index).origin]
+    source = sources[arrivals.front.ray(index).source]
     prove source.start <= arrivals.sampler.time(arrivals.front, speeds, index, position)
   }
 }

@@ -1,4 +1,4 @@
-// The shape of a grid, and how its cells map to positions in a list.
+// The shape of a grid, and how its cells map to indexes in a list.
 
 import ./problems { Problem }
 
@@ -75,7 +75,7 @@ fn is_spacing(spacing: F64, count: Size) -> Bool {
   spacing > 0.0 and (spacing * F64(count)).is_finite()
 }
 
-// Returns the cell's position in a list of the grid's values, or none if it's off the grid.
+// Returns the cell's index in a list of the grid's values, or none if it's off the grid.
 pub fn Grid.index(self, cell: Cell) -> Size? {
   claim (result is not none) == (0 <= cell.column < @columns and 0 <= cell.row < @rows)
   claim if result is some(index) { index < @cell_count and @cell(index) == cell }
@@ -84,7 +84,7 @@ pub fn Grid.index(self, cell: Cell) -> Size? {
   cell.row * @columns + cell.column
 }
 
-// Returns the cell at a position in a list of the grid's values.
+// Returns the cell at an index in a list of the grid's values.
 pub fn Grid.cell(self, index: Size) -> Cell {
   require index < @cell_count
   claim 0 <= result.column < @columns and 0 <= result.row < @rows
@@ -127,7 +127,7 @@ pub fn Grid.map<T: Owned>(self, value_of: fn(Cell) -> T) -> List<T> {
   List.filled_by(@cell_count, index => value_of(@cell(index)))
 }
 
-// This is `Cell.is_beside`, for positions in a list.
+// This is `Cell.is_beside`, for indexes in a list.
 pub spec fn Grid.are_neighbors(self, a: Int, b: Int) -> Bool {
   0 <= a < @cell_count
     and 0 <= b < @cell_count

@@ -1,25 +1,15 @@
 // Decides which label claims each settled cell.
 //
-// A cell takes the label of a neighbor that its time came from. If there are two, and they differ,
-// a border runs between them, and has to go around one side of the cell. Always favoring the one
-// with more weight would snap a slanted border to a row or a column, however fine the grid. So a
-// border is drawn as a slanted line is drawn in pixels: it follows the front's direction, and what
-// it's rounded by in one cell is carried on to the next.
+// After a plain march, each cell takes the label of a neighbor that its time came from. The
+// accurate march has already chosen each cell's source.
 
 part labeling_rules
 
+import ./borders { Stake, contest }
 import ./marching { Front, Seed }
 
 // This is any Int. The range is for proofs, in which an Int has no limit.
 pub type Label = Int where Int.min_value() <= it <= Int.max_value()
-
-pub data Stake { label: Int, border: Border }
-
-// Which way a border leaves a cell, if one came to it. It carries the weight that rounding owes to
-// the label on its row's side, from about -0.5 to 0.5.
-pub type Border = absent | along_row(F32) | along_column(F32)
-
-fn Stake.new(label: Int) -> Stake { Stake { label, border: :absent } }
 
 // Returns a label for each cell, which means nothing unless the cell is settled. `labels` has one
 // for each seed.
@@ -44,13 +34,13 @@ pub fn owners(front: Front, seeds: [Seed], labels: [Label]) -> List<Int> {
     in_column = stakes[index + upwind.y * front.grid.columns]
     stakes[index] = match (upwind.x, upwind.y) {
       (0, 0) => stakes[index]
-      (_, 0) => Stake(in_row.label)
-      (0, _) => Stake(in_column.label)
+      (_, 0) => Stake(in_row.claimant)
+      (0, _) => Stake(in_column.claimant)
       else => contest(in_row, in_column, upwind.x_weight)
     }
   }
 
-  stakes.map(stake => stake.label)
+  stakes.map(stake => stake.claimant)
 }
 
 // Does the same for an accurate front, which chose each cell's source as it went.
@@ -59,16 +49,16 @@ pub fn owners_by_origin(front: Front, labels: [Label]) -> List<Int> {
   proved require labels.size == front.origins().size
   claim follow_the_front(result, front)
   claim every index, owner in result {
-    if front.has_settled(index) { owner == labels[front.ray(index).origin] }
+    if front.has_settled(index) { owner == labels[front.ray(index).source] }
   }
 
   var owners = List.filled(front.grid.cell_count, 0)
   for at, index in front.order {
     invariant every other, owner in owners {
-      if front.rank(other) < at { owner == labels[front.ray(other).origin] }
+      if front.rank(other) < at { owner == labels[front.ray(other).source] }
     }
 
-    owners[index] = labels[front.ray(index).origin]
+    owners[index] = labels[front.ray(index).source]
   }
 
   owners
@@ -86,35 +76,13 @@ fn first_stakes(front: Front, seeds: [Seed], labels: [Label]) -> List<Stake> {
   var stakes = List.filled(front.grid.cell_count, Stake(0))
 
   // This goes in reverse so that the first of two equal seeds wins.
-  for position, seed in reverse seeds {
+  for source, seed in reverse seeds {
     invariant every index, stake in stakes {
-      identical(stake, first_stake(front, seeds, labels, index, position))
+      identical(stake, first_stake(front, seeds, labels, index, source))
     }
 
-    if front.time(seed.index) == seed.time { stakes[seed.index] = Stake(labels[position]) }
+    if front.time(seed.index) == seed.time { stakes[seed.index] = Stake(labels[source]) }
   }
 
   stakes
-}
-
-// Chooses between the labels of a cell's two upwind neighbors.
-pub fn contest(in_row: Stake, in_column: Stake, row_weight: F32) -> Stake {
-  claim result.label == in_row.label or result.label == in_column.label
-
-  if in_row.label == in_column.label { return Stake(in_row.label) }
-
-  // A border only comes here if it left a neighbor this way. Where two do, a narrow region has
-  // ended, and they go on as one.
-  owed: F32 = match (in_row.border, in_column.border) {
-    (:along_row(first), :along_column(second)) => (first + second) / 2.0
-    (:along_row(only), _) | (_, :along_column(only)) => only
-    else => 0.0
-  }
-
-  weight = row_weight + owed
-  if weight >= 0.5 {
-    Stake { label: in_row.label, border: :along_row(weight - 1.0) }
-  } else {
-    Stake { label: in_column.label, border: :along_column(weight) }
-  }
 }

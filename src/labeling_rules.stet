@@ -4,7 +4,7 @@ part of labeling
 
 pub spec fn are_owners(owners: [Int], front: Front, seeds: [Seed], labels: [Label]) -> Bool {
   owners.size == front.grid.cell_count and every index, owner in owners {
-    if front.has_settled(index) { owner == stake_of(front, seeds, labels, index).label }
+    if front.has_settled(index) { owner == stake_of(front, seeds, labels, index).claimant }
   }
 }
 
@@ -19,19 +19,13 @@ pub spec fn follow_the_front(owners: [Int], front: Front) -> Bool {
   }
 }
 
-// The stake of the first seed, from `position` on, that set a cell's time.
-spec fn first_stake(
-  front: Front,
-  seeds: [Seed],
-  labels: [Label],
-  index: Int,
-  position: Int,
-) -> Stake {
-  decreases seeds.size - position
+// The stake of the first seed, from index `from` on, that set a cell's time.
+spec fn first_stake(front: Front, seeds: [Seed], labels: [Label], index: Int, from: Int) -> Stake {
+  decreases seeds.size - from
 
-  if not (0 <= position < min(seeds.size, labels.size)) { return Stake(0) }
-  if front.starts_from(seeds[position], index) { return Stake(labels[position]) }
-  first_stake(front, seeds, labels, index, position + 1)
+  if not (0 <= from < min(seeds.size, labels.size)) { return Stake(0) }
+  if front.starts_from(seeds[from], index) { return Stake(labels[from]) }
+  first_stake(front, seeds, labels, index, from + 1)
 }
 
 spec fn stake_of(front: Front, seeds: [Seed], labels: [Label], index: Int) -> Stake {
@@ -43,9 +37,12 @@ spec fn stake_of(front: Front, seeds: [Seed], labels: [Label], index: Int) -> St
   if upwind.is_start() { return first_stake(front, seeds, labels, index, 0) }
 
   (in_row, in_column) = (index + upwind.x, index + upwind.y * front.grid.columns)
-  if upwind.y == 0 { return Stake(stake_of(front, seeds, labels, in_row).label) }
+  if upwind.y == 0 {
+    return Stake(stake_of(front, seeds, labels, in_row).claimant)
+  }
+
   if upwind.x == 0 {
-    return Stake(stake_of(front, seeds, labels, in_column).label)
+    return Stake(stake_of(front, seeds, labels, in_column).claimant)
   }
 
   contest(
@@ -66,7 +63,7 @@ pub proof fn label_has_started(
   require labels.size == seeds.size and are_owners(owners, front, seeds, labels)
   require front.is_traceable() and front.starts_at(seeds) and front.has_settled(index)
   claim front.time(index) is some(time)
-    and any position, seed in seeds { labels[position] == owners[index] and seed.time <= time }
+    and any source, seed in seeds { labels[source] == owners[index] and seed.time <= time }
   decreases front.rank(index)
 
   upwind = front.upwind(index)
@@ -90,8 +87,8 @@ pub proof fn start_has_its_label(
 ) {
   require labels.size == seeds.size and are_owners(owners, front, seeds, labels)
   require front.starts_at(seeds) and front.has_settled(index) and front.upwind(index).is_start()
-  claim any position, seed in seeds {
-    front.starts_from(seed, index) and labels[position] == owners[index]
+  claim any source, seed in seeds {
+    front.starts_from(seed, index) and labels[source] == owners[index]
   }
 }
 
@@ -100,7 +97,7 @@ proof fn first_stake_has_seed(front: Front, seeds: [Seed], labels: [Label], inde
   claim if any at in from..seeds.size { front.starts_from(seeds[at], index) } {
     any at in from..seeds.size {
       front.starts_from(seeds[at], index)
-        and labels[at] == first_stake(front, seeds, labels, index, from).label
+        and labels[at] == first_stake(front, seeds, labels, index, from).claimant
     }
   }
 
@@ -115,19 +112,17 @@ pub proof fn first_seed_wins(
   seeds: [Seed],
   labels: [Label],
   owners: [Int],
-  position: Size,
+  source: Size,
 ) {
   require labels.size == seeds.size and are_owners(owners, front, seeds, labels)
-  require front.keeps_up_with(seeds) and position < seeds.size
-  claim if is_first_seed(front, seeds, position) {
-    owners[seeds[position].index] == labels[position]
-  }
+  require front.keeps_up_with(seeds) and source < seeds.size
+  claim if is_first_seed(front, seeds, source) { owners[seeds[source].index] == labels[source] }
 }
 
-spec fn is_first_seed(front: Front, seeds: [Seed], position: Int) -> Bool {
-  seeds.get(position) is some(seed)
+spec fn is_first_seed(front: Front, seeds: [Seed], source: Int) -> Bool {
+  seeds.get(source) is some(seed)
     and front.starts_from(seed, seed.index)
-    and every at in 0..position { not front.starts_from(seeds[at], seed.index) }
+    and every at in 0..source { not front.starts_from(seeds[at], seed.index) }
 }
 
 // Settling more cells changes no label.

@@ -116,7 +116,7 @@ fn seeded(grid: Grid, speeds: [F64], seeds: [Seed], method: Method) -> Front {
     invariant every at in 0..source { front.is_due_by(seeds[at].index, seeds[at].time) }
 
     if front.is_accurate() {
-      ray = Ray { origin: source, top_speed: speeds[seed.index] }
+      ray = Ray { source, top_speed: speeds[seed.index] }
       front.offer_estimate(seed.index, Estimate { time: seed.time, upwind: Upwind {}, ray })
     } else {
       front.offer(seed.index, seed.time, Upwind {})
@@ -158,7 +158,7 @@ pub fn Front.is_accurate(self) -> Bool { @tracks is not none }
 pub fn Front.origin(self, index: Size) -> Origin {
   proved require @has_settled(index)
 
-  if @tracks is some(tracks) { return tracks.origins[tracks.rays[index].origin] }
+  if @tracks is some(tracks) { return tracks.origins[tracks.rays[index].source] }
   cell = @grid.cell(index)
   Origin { cell, position: @grid.center(cell), start: @slots[index].time }
 }
@@ -175,8 +175,8 @@ fn Stencils.new(grid: Grid) -> Stencils {
 // A cell's place in its row or column: how far apart neighbors' indexes are, and which it has.
 type Line { is_row: Bool, stride: Size, has_previous: Bool, has_next: Bool }
 
-fn Line.new(is_row: Bool, stride: Size, position: Int, length: Size) -> Line {
-  Line { is_row, stride, has_previous: position > 0, has_next: position < length - 1 }
+fn Line.new(is_row: Bool, stride: Size, at: Int, length: Size) -> Line {
+  Line { is_row, stride, has_previous: at > 0, has_next: at < length - 1 }
 }
 
 // Takes the earliest entry from the queue, and settles its cell unless a better entry already has.

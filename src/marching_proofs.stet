@@ -83,7 +83,7 @@ pub proof fn longer_spread_extends(
 pub proof fn origin_was_due(front: Front, seeds: [Seed], index: Size) {
   require front.is_accurate() and front.is_traceable() and front.credits(seeds)
   require front.has_settled(index)
-  claim seeds.get(front.ray(index).origin) is some(seed) and seed.time <= front.settled_time(index)
+  claim seeds.get(front.ray(index).source) is some(seed) and seed.time <= front.settled_time(index)
   decreases front.rank(index)
 
   upwind = front.upwind(index)

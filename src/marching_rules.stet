@@ -185,22 +185,22 @@ pub spec fn Front.points_downhill(self, index: Int, upwind: Upwind) -> Bool {
     and (upwind.y == 0 or @is_downhill(index, index + upwind.y * @grid.columns))
 }
 
-// Following upwind neighbors can only lead back to where the front started, and a ray's origin is
+// Following upwind neighbors can only lead back to where the front started, and a ray's source is
 // passed on from there.
 pub spec fn Front.leads_back(self) -> Bool {
   (every index, slot in @slots { @points_downhill(index, slot.upwind) })
     and every index, ray in @rays() {
-      @slots[index].upwind.is_start() or @has_upwind_origin(index, @slots[index].upwind, ray.origin)
+      @slots[index].upwind.is_start() or @has_upwind_source(index, @slots[index].upwind, ray.source)
     }
 }
 
-spec fn Front.has_upwind_origin(self, index: Int, upwind: Upwind, origin: Int) -> Bool {
-  (upwind.x != 0 and @has_origin(index + upwind.x, origin))
-    or (upwind.y != 0 and @has_origin(index + upwind.y * @grid.columns, origin))
+spec fn Front.has_upwind_source(self, index: Int, upwind: Upwind, source: Int) -> Bool {
+  (upwind.x != 0 and @has_source(index + upwind.x, source))
+    or (upwind.y != 0 and @has_source(index + upwind.y * @grid.columns, source))
 }
 
-spec fn Front.has_origin(self, index: Int, origin: Int) -> Bool {
-  0 <= index < @rays().size and @rays()[index].origin == origin
+spec fn Front.has_source(self, index: Int, source: Int) -> Bool {
+  0 <= index < @rays().size and @rays()[index].source == source
 }
 
 // This is all that labels and routes need of a front.
@@ -227,15 +227,15 @@ pub spec fn Front.starts_at(self, seeds: [Seed]) -> Bool {
   }
 }
 
-// Where an accurate front starts, its origin is the first of the seeds that set the cell's time.
+// Where an accurate front starts, its source is the first of the seeds that set the cell's time.
 pub spec fn Front.credits(self, seeds: [Seed]) -> Bool {
   every index, ray in @rays() {
     slot = @slots[index]
     if slot.stage is not :untouched and slot.upwind.is_start() {
-      ray.origin < seeds.size
-        and seeds[ray.origin].index == index
-        and seeds[ray.origin].time == slot.time
-        and every at in 0..ray.origin { seeds[at].index != index or seeds[at].time != slot.time }
+      ray.source < seeds.size
+        and seeds[ray.source].index == index
+        and seeds[ray.source].time == slot.time
+        and every at in 0..ray.source { seeds[at].index != index or seeds[at].time != slot.time }
     }
   }
 }
@@ -257,7 +257,7 @@ spec fn Front.improves_on(self, before: Front) -> Bool {
   @slots.size == before.slots.size
     and (every index, slot in @slots { slot.improves_on(before.slots[index]) })
     and every index, ray in @rays() {
-      if @slots[index].upwind.is_start() { before.has_origin(index, ray.origin) }
+      if @slots[index].upwind.is_start() { before.has_source(index, ray.source) }
     }
 }
 
@@ -315,7 +315,7 @@ spec fn Front.next_time(self) -> F64 { @queue.items()[0].time }
 
 spec fn Front.is_due(self, limit: F64) -> Bool { @queue.size > 0 and @next_time() <= limit }
 
-// What's left of a march, as a recursion over the real `advance`, so that two can be compared.
+// What's left of a march, as a recursion over the real `advanced`, so that two can be compared.
 spec fn run(front: Front, speeds: [F64], stencils: Stencils, limit: F64) -> Front? {
   decreases (front.unsettled_count(), front.queue.size)
 

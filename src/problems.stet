@@ -1,6 +1,6 @@
 import ./grids { Cell }
 
-// Why a call was refused. A source is named by its position in the list of sources.
+// Why a call was refused. A source is named by its index in the list of sources.
 pub type Problem =
   | bad_size
   | bad_spacing
@@ -22,9 +22,9 @@ pub Problem is Shown {
       :wrong_count(expected, given) => "expected {expected} values, one for each cell, not {given}"
       :bad_speed(cell) => "the speed at {cell} is negative or isn't finite"
       :bad_level(cell) => "the level at {cell} isn't finite"
-      :source_off_grid(position) => "source {position} is off the grid"
-      :source_blocked(position) => "source {position} is on a cell with zero speed"
-      :bad_start(position) => "the start time of source {position} isn't finite"
+      :source_off_grid(at) => "source {at} is off the grid"
+      :source_blocked(at) => "source {at} is on a cell with zero speed"
+      :bad_start(at) => "the start time of source {at} isn't finite"
       :bad_limit => "the limit isn't a number"
       :overflow(cell) => "the result at {cell} is too large for an F64"
       :bad_tolerance => "the tolerance is negative or isn't a number"

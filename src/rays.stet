@@ -6,8 +6,8 @@
 // ground, that's exact. Times still only pass between neighbors, so no wall or slow cell is
 // skipped.
 
+import ./borders { Border, Stake }
 import ./grids { Cell, Grid, Position }
-import ./labeling { Border, Stake }
 import ./marching { Step, Upwind }
 import ./stencils { Stencil, is_positive }
 
@@ -26,10 +26,10 @@ pub fn Origin.time_at(self, position: Position, speed: F64) -> F64 {
 // A direction, as a vector whose length is 1.
 pub data Heading { x: F64, y: F64 }
 
-// How the front came to a cell. `origin` is a position in the list of sources, and `top_speed` is
+// How the front came to a cell. `source` is an index in the list of sources, and `top_speed` is
 // the highest speed on the way from there. Where the front starts, the heading means nothing.
 pub data Ray {
-  origin: Size,
+  source: Size,
   top_speed: F64,
   heading: Heading = Heading { x: 1.0, y: 0.0 },
   border: Border = :absent,
@@ -65,17 +65,17 @@ pub data Neighbor { is_in_row: Bool, step: Step, time: F64, speed: F64, ray: Ray
 
 pub data Estimate { time: F64, upwind: Upwind, ray: Ray }
 
-// The estimate's upwind neighbors are just these, and it has the origin of one of them.
+// The estimate's upwind neighbors are just these, and it has the source of one of them.
 pub spec fn Estimate.comes_from(self, first: Neighbor, second: Neighbor?) -> Bool {
   (along, across) = if first.is_in_row { (@upwind.x, @upwind.y) } else { (@upwind.y, @upwind.x) }
   along == first.step
     and across == (second?.step else 0)
-    and (@ray.origin == first.ray.origin or second?.ray.origin == @ray.origin)
+    and (@ray.source == first.ray.source or second?.ray.source == @ray.source)
 }
 
 // Estimates a cell's time from the neighbor that has just been settled, and any on the other axis.
 pub fn estimate(target: Target, latest: Neighbor, other: Neighbor?, origins: [Origin]) -> Estimate {
-  proved require latest.ray.origin < origins.size and (other?.ray.origin else 0) < origins.size
+  proved require latest.ray.source < origins.size and (other?.ray.source else 0) < origins.size
   proved require latest.time.is_finite() and is_positive(latest.speed) and is_positive(target.speed)
   claim result.comes_from(latest, other) or result.comes_from(latest, none)
   claim latest.time
@@ -88,12 +88,12 @@ pub fn estimate(target: Target, latest: Neighbor, other: Neighbor?, origins: [Or
     none => none
   }
 
-  var best = from_both else target.from_one(latest, origins[latest.ray.origin])
+  var best = from_both else target.from_one(latest, origins[latest.ray.source])
 
   // A step never goes back in time, or takes longer than at the slower cell's speed.
   slowest = latest.time + target.spacing(latest) / min(target.speed, latest.speed)
   best.time = if best.time < slowest { max(best.time, latest.time) } else { slowest }
-  if target.direct_heading(best, origins[best.ray.origin]) is some(heading) {
+  if target.direct_heading(best, origins[best.ray.source]) is some(heading) {
     best.ray.heading = heading
   }
 
@@ -118,11 +118,11 @@ fn Target.direct_heading(self, estimate: Estimate, origin: Origin) -> Heading? {
 // still slants, since it needn't have begun level with the centers.
 fn Target.from_one(self, neighbor: Neighbor, origin: Origin) -> Estimate {
   top_speed = max(neighbor.ray.top_speed, @speed)
-  var leg = @leg(neighbor), sine = 0.0
+  var hop = @hop(neighbor), sine = 0.0
   if @leads_toward(neighbor, origin.cell) and @entry(neighbor, origin) is some(position) {
     in_line = Origin { ..origin, position }
     sight = @sight(in_line)
-    leg.departure -= @bulge(neighbor, in_line, sight)
+    hop.departure -= @bulge(neighbor, in_line, sight)
 
     // By Snell's law, it slants less in a slower cell. So a slow strip costs its whole crossing.
     sine =
@@ -137,8 +137,8 @@ fn Target.from_one(self, neighbor: Neighbor, origin: Origin) -> Estimate {
     (Upwind { y: neighbor.step }, Heading { x: sine, y: forward })
   }
 
-  ray = Ray { origin: neighbor.ray.origin, top_speed, heading }
-  Estimate { time: leg.departure + leg.duration * cosine, upwind, ray }
+  ray = Ray { source: neighbor.ray.source, top_speed, heading }
+  Estimate { time: hop.departure + hop.duration * cosine, upwind, ray }
 }
 
 // Returns where a front got into the row or column that the target shares with a neighbor, if its
@@ -168,44 +168,67 @@ fn Target.leads_toward(self, neighbor: Neighbor, cell: Cell) -> Bool {
 
 // Returns none if the neighbors' times are too far apart for one front to have passed both.
 fn Target.from_two(self, in_row: Neighbor, in_column: Neighbor, origins: [Origin]) -> Estimate? {
-  proved require in_row.ray.origin < origins.size and in_column.ray.origin < origins.size
+  proved require in_row.ray.source < origins.size and in_column.ray.source < origins.size
   claim if result is some(Estimate { upwind, ray, .. }) {
     (upwind.x, upwind.y) == (in_row.step, in_column.step)
-      and (ray.origin == in_row.ray.origin or ray.origin == in_column.ray.origin)
+      and (ray.source == in_row.ray.source or ray.source == in_column.ray.source)
   }
 
-  by_row = @solve(in_row, in_column, in_row.ray, origins[in_row.ray.origin])
-  if in_row.ray.origin == in_column.ray.origin { return by_row }
+  by_row = @solve(in_row, in_column, in_row.ray, origins[in_row.ray.source])
+  if in_row.ray.source == in_column.ray.source { return by_row }
 
-  by_column = @solve(in_row, in_column, in_column.ray, origins[in_column.ray.origin])
-  first = by_row else return by_column
-  second = by_column else return by_row
+  by_column = @solve(in_row, in_column, in_column.ray, origins[in_column.ray.source])
+  @choose(in_row, in_column, by_row else return by_column, by_column else return by_row, origins)
+}
 
-  // The border between two sources follows the front, as in the plain march, unless straight lines
-  // show that it has strayed.
-  stake = labeling.contest(in_row.ray.stake(), in_column.ray.stake(), first.upwind.x_weight)
-  (winner, loser, held) = if stake.label == first.ray.origin {
-    (first, second, in_column)
+// Chooses between the estimates for two neighbors' sources. Their border follows the front, as in
+// the plain march, unless straight lines show that it has strayed.
+fn Target.choose(
+  self,
+  in_row: Neighbor,
+  in_column: Neighbor,
+  by_row: Estimate,
+  by_column: Estimate,
+  origins: [Origin],
+) -> Estimate {
+  proved require by_row.ray.source == in_row.ray.source and in_row.ray.source < origins.size
+  proved require by_column.ray.source == in_column.ray.source
+    and in_column.ray.source < origins.size
+
+  stake = borders.contest(in_row.ray.stake(), in_column.ray.stake(), by_row.upwind.x_weight)
+  if stake.claimant == in_row.ray.source {
+    if @overrules(by_column, in_column, by_row, origins) { return by_column }
+    by_row.with_border(stake.border)
   } else {
-    (second, first, in_row)
+    if @overrules(by_row, in_row, by_column, origins) { return by_row }
+    by_column.with_border(stake.border)
   }
-
-  soonest = origins[winner.ray.origin].time_at(@grid.center(@cell), winner.ray.top_speed)
-  if @is_surely_before(soonest, loser.time, held, origins[held.ray.origin]) { return loser }
-  Estimate { ..winner, ray: Ray { ..winner.ray, border: stake.border } }
 }
 
-// Says whether the front that holds a neighbor gets to the target before a moment. Its `time` there
-// mixes in its rival's, so it can be early, and going by that alone would push a border the same
-// way at every step. So the front also has to have come straight from its origin, which stops being
-// true once it takes a cell that it's late for.
-fn Target.is_surely_before(self, moment: F64, time: F64, held: Neighbor, origin: Origin) -> Bool {
+fn Estimate.with_border(self, border: Border) -> Estimate {
+  Estimate { ..self, ray: Ray { ..@ray, border } }
+}
+
+// Says whether the front that holds a neighbor surely gets to the target before a rival could. Its
+// `own` estimate mixes in the rival's time, so it can be early, and going by that alone would push
+// a border the same way at every step. So the front also has to have come straight from its origin,
+// which stops being true once it takes a cell that it's late for.
+fn Target.overrules(
+  self,
+  own: Estimate,
+  held: Neighbor,
+  rival: Estimate,
+  origins: [Origin],
+) -> Bool {
+  proved require held.ray.source < origins.size and rival.ray.source < origins.size
+
+  soonest = origins[rival.ray.source].time_at(@grid.center(@cell), rival.ray.top_speed)
   slack = max_direct_delay * max(@grid.dx, @grid.dy) / held.ray.top_speed
-  time + slack < moment
-    and held.time <= origin.time_at(@center_of(held), held.ray.top_speed) + slack
+  own.time + slack < soonest
+    and held.time <= origins[held.ray.source].time_at(@center_of(held), held.ray.top_speed) + slack
 }
 
-fn Ray.stake(self) -> Stake { Stake { label: @origin, border: @border } }
+fn Ray.stake(self) -> Stake { Stake { claimant: @source, border: @border } }
 
 // Solves the quadratic for a front that's curved around the origin of one neighbor's ray.
 fn Target.solve(
@@ -216,11 +239,11 @@ fn Target.solve(
   origin: Origin,
 ) -> Estimate? {
   claim if result is some(found) {
-    (found.upwind.x, found.upwind.y, found.ray.origin) == (in_row.step, in_column.step, ray.origin)
+    (found.upwind.x, found.upwind.y, found.ray.source) == (in_row.step, in_column.step, ray.source)
   }
 
   sight = @sight(origin)
-  var x = @leg(in_row), y = @leg(in_column)
+  var x = @hop(in_row), y = @hop(in_column)
   x.departure -= @bulge(in_row, origin, sight)
   y.departure -= @bulge(in_column, origin, sight)
 
@@ -242,12 +265,12 @@ fn Target.solve(
   // sources, that would build up.
   time = later.departure + crossing.delay
   soonest = origin.start + sight.distance / top_speed
-  Estimate { time: max(time, soonest), upwind, ray: Ray { origin: ray.origin, top_speed, heading } }
+  Estimate { time: max(time, soonest), upwind, ray: Ray { source: ray.source, top_speed, heading } }
 }
 
 // Taking the higher of the two would carry one fast cell's speed over a whole quarter of the grid.
 fn Ray.top_speed_between(self, in_row: Ray, in_column: Ray, row_weight: F64) -> F64 {
-  if in_row.origin != in_column.origin { return @top_speed }
+  if in_row.source != in_column.source { return @top_speed }
   in_column.top_speed + row_weight * (in_row.top_speed - in_column.top_speed)
 }
 
@@ -276,17 +299,17 @@ fn Target.bulge(self, neighbor: Neighbor, origin: Origin, sight: Sight) -> F64 {
 }
 
 // A straight step from a neighbor. A slanted front takes only part of the duration.
-type Leg { departure: F64, duration: F64 }
+type Hop { departure: F64, duration: F64 }
 
 // Half of a step is in each cell. What a slower neighbor adds goes in the departure, since a front
 // that's slanted in the target still crossed that neighbor nearly straight.
-fn Target.leg(self, neighbor: Neighbor) -> Leg {
+fn Target.hop(self, neighbor: Neighbor) -> Hop {
   (inside, outside) = (@spacing(neighbor) / @speed, @spacing(neighbor) / neighbor.speed)
   extra = (outside - inside) / 2.0
-  Leg { departure: neighbor.time + max(extra, 0.0), duration: inside + min(extra, 0.0) }
+  Hop { departure: neighbor.time + max(extra, 0.0), duration: inside + min(extra, 0.0) }
 }
 
-fn Leg.is_measurable(self) -> Bool { @duration > 0.0 and @duration.is_finite() }
+fn Hop.is_measurable(self) -> Bool { @duration > 0.0 and @duration.is_finite() }
 
 fn Target.spacing(self, neighbor: Neighbor) -> F64 {
   if neighbor.is_in_row { @grid.dx } else { @grid.dy }

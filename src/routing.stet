@@ -49,7 +49,7 @@ pub fn route(
 ) -> List<Waypoint> {
   require speeds.size == front.grid.cell_count
   proved require can_trace(front, owners) and front.has_settled(start)
-  claim is_route(result, front, owners, start) and are_placed(result, front.grid)
+  claim is_route(result, front, owners, start) and stays_in_cells(result, front.grid)
   claim identical(result[0].position(), from)
 
   visits = descend(front, owners, start, from)
@@ -77,7 +77,7 @@ fn waypoints(
   claim result.size == if count == 1 and from != to { 2 } else { count }
   claim every at, point in result { point.cell == (old visits)[min(at, count - 1)].cell }
   claim identical(result[0].position(), from) and result[result.size - 1].is_at(to)
-  claim are_placed(result, grid)
+  claim stays_in_cells(result, grid)
 
   last = visits.size - 1
   (start, end) = (waypoint_at(visits[0].cell, from), waypoint_at(visits[last].cell, to))
@@ -99,11 +99,12 @@ fn Visit.waypoint(self, grid: Grid) -> Waypoint {
   Waypoint { cell: @cell, x, y }
 }
 
-fn coordinate(position: Size, offset: F64, spacing: F64) -> F64 {
+// Returns the x of a point in a column, or the y of one in a row.
+fn coordinate(line: Size, offset: F64, spacing: F64) -> F64 {
   proved require -0.5 <= offset <= 0.5 and spacing > 0.0 and spacing.is_finite()
-  claim (F64(position) - 0.5) * spacing <= result <= (F64(position) + 0.5) * spacing
-  claim if offset == 0.0 { result == F64(position) * spacing }
+  claim (F64(line) - 0.5) * spacing <= result <= (F64(line) + 0.5) * spacing
+  claim if offset == 0.0 { result == F64(line) * spacing }
 
-  prove F64(position) - 0.5 == F64(position) + -0.5
-  (F64(position) + offset) * spacing
+  prove F64(line) - 0.5 == F64(line) + -0.5
+  (F64(line) + offset) * spacing
 }

@@ -30,7 +30,7 @@ pub spec fn is_line_in_cell(points: [Waypoint]) -> Bool {
 }
 
 // Each point between the two ends is in the cell that it names.
-pub spec fn are_placed(points: [Waypoint], grid: Grid) -> Bool {
+pub spec fn stays_in_cells(points: [Waypoint], grid: Grid) -> Bool {
   points.size > 0 and every at in 1..points.size - 1 { points[at].is_in_cell(grid) }
 }
 

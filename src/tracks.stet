@@ -6,11 +6,11 @@ part of marching
 // There's an origin for each seed, and a ray for each cell, which means nothing until the front
 // touches it. With no origins it touches none, so the rays take no room.
 type Tracks { origins: List<Origin>, rays: List<Ray> }
-  claim every ray in @rays { ray.origin < @origins.size }
+  claim every ray in @rays { ray.source < @origins.size }
 
 fn Tracks.new(origins: [Origin], cell_count: Size) -> Tracks {
   count = if origins.is_empty() { 0 } else { cell_count }
-  Tracks { origins, rays: List.filled(count, Ray { origin: 0, top_speed: 0.0 }) }
+  Tracks { origins, rays: List.filled(count, Ray { source: 0, top_speed: 0.0 }) }
 }
 
 fn Tracks.fit(self, grid: Grid) -> Bool {
@@ -25,7 +25,7 @@ fn Front.accurate_tracks(self) -> read Tracks {
 
 pub fn Front.ray(self, index: Size) -> Ray {
   proved require @is_accurate() and @has_settled(index)
-  claim result.origin < @origins().size
+  claim result.source < @origins().size
 
   @accurate_tracks().rays[index]
 }
@@ -56,7 +56,7 @@ fn Front.estimate(
     result.upwind.x == back and (result.upwind.y == side or result.upwind.y == 0)
   }
 
-  claim back == 0 or @has_upwind_origin(index, result.upwind, result.ray.origin)
+  claim back == 0 or @has_upwind_source(index, result.upwind, result.ray.source)
 
   target = Target { grid: @grid, cell: @grid.cell(index), speed: speeds[index] }
   latest = @neighbor(index, not is_side_in_row, back, speeds)
@@ -75,7 +75,7 @@ fn Front.neighbor(self, index: Size, is_in_row: Bool, step: Step, speeds: [F64])
 // Offers a time, and keeps its ray if it's taken.
 inline fn Front.offer_estimate(edit self, index: Size, estimate: Estimate) {
   proved require @can_offer(index, estimate.time)
-  proved require @is_accurate() and estimate.ray.origin < @origins().size
+  proved require @is_accurate() and estimate.ray.source < @origins().size
 
   if @slots[index].would_take(estimate.time) and edit @tracks is some(tracks) {
     tracks.rays[index] = estimate.ray
