@@ -10,7 +10,7 @@ test "a cell's source, marching alone, is nearly the first there" (seed: u32, gr
   expect worst_lateness(scene) <= if ground == :walled { 3.0 } else { 2.0 }
 }
 
-test "it is when only some fronts meet a wall or a change of speed" (
+test "a cell's source is nearly first when only some fronts meet a wall or a change of speed" (
   seed: u32,
   landmark: Landmark,
 ) {

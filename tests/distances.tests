@@ -1,3 +1,5 @@
+// Signed distances, on small examples and shapes whose distances are known.
+
 import fronts { Cell, Grid, signed_distances }
 import random
 import ./scenes { Numbers, Scene, neighbors }

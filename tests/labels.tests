@@ -1,3 +1,5 @@
+// Which source claims a cell, on small examples and against exact geometry.
+
 import fronts { Cell, Grid, Position, Source, accurate_march, march }
 import random
 import ./scenes { Method, Numbers, Scene, is_near, source_at, walk }

@@ -1,3 +1,5 @@
+// Full routes, in both marches.
+
 import fronts {
   Arrivals, Cell, Grid, PointSource, Position, Source, Waypoint, accurate_march, march,
 }
@@ -30,7 +32,7 @@ test "a route goes downhill through open cells to its own source" (seed: u32, nu
   for cell in arrivals.order() { check_route(scene, arrivals, cell) }
 }
 
-test "so does a route across a large scene" (seed: u32, numbers: Numbers) {
+test "a route across a large scene goes downhill to its own source" (seed: u32, numbers: Numbers) {
   scene = Scene(seed, numbers, min_side: 40, max_side: 160).using(each(Method.all), seed)
   arrivals = scene.march()
   order = arrivals.order().reversed()
@@ -143,7 +145,7 @@ test "a route over a slow strip takes at most a tenth longer than its time" (see
   }
 }
 
-test "so does one whose only other cells are on the banks" {
+test "a route from bank to bank of a slow strip takes at most a tenth longer than its time" {
   grid = Grid(3, 1)
   speeds = [1.0, each(0.5, 0.01, 1e-6), 1.0]
   source = source_at(each(-0.4, 0.3, 0.499), each(-0.5, 0.0, 0.499))

@@ -1,3 +1,5 @@
+// Short routes, on small examples.
+
 import fronts { Arrivals, Cell, Grid, Position, Source, Waypoint, accurate_march, march }
 import ./scenes { Method, Scene, source_at, walk }
 
@@ -12,7 +14,7 @@ test "a straight trip is just its two ends" {
   expect positions(arrivals.short_route_at(source, tolerance)) == [source]
 }
 
-test "so is the plain march's, given room for its curve" {
+test "the plain march's straight trip is just its two ends, given room for its curve" {
   grid = Grid(41, 41)
   arrivals = march(grid, grid.map(_ => 1.0), [Source { cell: Cell(5, 5) }])
   expect arrivals.route(Cell(35, 19))?.size == 45

@@ -12,7 +12,10 @@ test "a short route is near the full one, open and nearly as quick" (seed: u32, 
   check_short_routes(scene, scene.march(), seed)
 }
 
-test "so does one across a large scene" (seed: u32, numbers: Numbers) {
+test "a short route across a large scene is near the full one, open and nearly as quick" (
+  seed: u32,
+  numbers: Numbers,
+) {
   scene = Scene(seed, numbers, min_side: 30, max_side: 60).using(each(Method.all), seed)
   check_short_routes(scene, scene.march(), seed)
 }

@@ -1,4 +1,4 @@
-// The accurate march's sources, and its times at the centers of cells.
+// The accurate march's sources, its times at the centers of cells, and its refusals.
 
 import fronts { Cell, Grid, PointSource, Position, accurate_march }
 import ./scenes { is_near, source_at }

@@ -1,4 +1,4 @@
-// The accurate march's times at positions, against exact answers.
+// How near the accurate march's times at positions are to the true ones, by exact geometry.
 
 import fronts { Arrivals, Cell, Grid, PointSource, Position, accurate_march }
 import math { tau }
@@ -36,7 +36,7 @@ test "on even ground, one source's times are right everywhere" (seed: u32) {
 
 const scales = [1e-300, 1e-160, 1e-17, 1.0, 1e17, 1e160, 1e300]
 
-test "they are at any scale, and on the narrowest cells" (seed: u32) {
+test "one source's times are right at any scale, and on the narrowest cells" (seed: u32) {
   var rng = random.new(seed)
   grid = Grid(7, 7, scales[rng.below(scales.size)], scales[rng.below(scales.size)])
   speed = max(grid.dx, grid.dy) * (10.0).powi(rng.between(-5, 5))
@@ -138,7 +138,7 @@ test "a slow strip costs its whole crossing" {
   expect is_near(arrivals.time_at(Position(25.25, 4.0)), 123.0, 1e-9)
 }
 
-test "it does at any angle, however thin it is or near the source" (seed: u32) {
+test "a slow strip costs its crossing at any angle, however thin or near the source" (seed: u32) {
   var rng = random.new(seed)
   grid = Grid(12, 12, 1.0, heights[rng.below(heights.size)])
   (first, count) = (rng.between(1, 4), rng.between(1, 3))

@@ -1,3 +1,5 @@
+// The plain march's sources, its times at the centers of cells, and its refusals.
+
 import fronts { Cell, Grid, Problem, Source, march }
 
 const corner = [Source { cell: Cell(0, 0) }]
