@@ -3,6 +3,7 @@
 
 import fronts { Arrivals, Cell, Grid, PointSource, Position }
 import random { Rng }
+import ../support/places { draw_in_rows }
 
 // The most that any time was early, and late.
 type Errors { early: F64 = 0.0, late: F64 = 0.0 }
@@ -56,25 +57,19 @@ fn report(name: Str, count: Int, measure: fn(edit Errors, edit Rng, Grid) fails 
   }
 }
 
-// Draws a position in the rows from `low` up to `high`.
-fn draw(edit rng: Rng, grid: Grid, low: Int = 0, high: Int = side) -> Position {
-  row = F64(low) + F64(high - low) * rng.float()
-  Position((F64(side) * rng.float() - 0.5) * grid.dx, (row - 0.5) * grid.dy)
-}
-
 // Each source starts shortly before another's front gets to it. A position counts if the first to
 // arrive is ahead by `margin`.
 fn crowd(edit errors: Errors, edit rng: Rng, grid: Grid, most: Int, margin: F64) {
-  var sources: List<PointSource> = [PointSource { position: draw(edit rng, grid) }]
+  var sources: List<PointSource> = [PointSource { position: draw_in_rows(edit rng, grid, 0, side) }]
   for count in 1..rng.between(1, most) {
-    (position, rival) = (draw(edit rng, grid), sources[rng.below(count)])
+    (position, rival) = (draw_in_rows(edit rng, grid, 0, side), sources[rng.below(count)])
     start = rival.start + rival.position.distance_to(position) - 10.0 * rng.float()
     sources.push(PointSource { position, start })
   }
 
   arrivals = fronts.accurate_march(grid, grid.map(_ => 1.0), sources)
   for _ in 0..trips_per_scene {
-    to = draw(edit rng, grid)
+    to = draw_in_rows(edit rng, grid, 0, side)
     times = sources.map(source => source.start + source.position.distance_to(to)).sorted()
     if times.size == 1 or times[1] - times[0] >= margin { errors.add(arrivals, to, times[0], 1.0) }
   }
@@ -82,11 +77,11 @@ fn crowd(edit errors: Errors, edit rng: Rng, grid: Grid, most: Int, margin: F64)
 
 // The speed is 1 + 0.05 y, so rays are arcs of circles. A trip counts if its arc stays on the grid.
 fn slope(edit errors: Errors, edit rng: Rng, grid: Grid) {
-  from = draw(edit rng, grid, high: side / 3)
+  from = draw_in_rows(edit rng, grid, 0, side / 3)
   speeds = grid.map(cell => 1.0 + 0.05 * grid.center(cell).y)
   arrivals = fronts.accurate_march(grid, speeds, [PointSource { position: from }])
   for _ in 0..trips_per_scene {
-    to = draw(edit rng, grid, high: side / 3)
+    to = draw_in_rows(edit rng, grid, 0, side / 3)
     (a, b) = (1.0 + 0.05 * from.y, 1.0 + 0.05 * to.y)
     exact = (1.0 + (0.05 * from.distance_to(to)).powi(2) / (2.0 * a * b)).acosh() / 0.05
     sag = 0.05 * from.distance_to(to).powi(2) / 8.0
@@ -100,12 +95,12 @@ fn wall(edit errors: Errors, edit rng: Rng, grid: Grid) {
   speeds = grid.map(cell => if cell.row == middle and cell.column < middle { 0.0 } else { 1.0 })
   near = Position((F64(middle) - 0.5) * grid.dx, (F64(middle) - 0.5) * grid.dy)
   far = Position(near.x, near.y + grid.dy)
-  from = draw(edit rng, grid, high: middle)
+  from = draw_in_rows(edit rng, grid, 0, middle)
   if from.x > near.x { return }
 
   arrivals = fronts.accurate_march(grid, speeds, [PointSource { position: from }])
   for _ in 0..trips_per_scene {
-    to = draw(edit rng, grid, low: middle + 1)
+    to = draw_in_rows(edit rng, grid, middle + 1, side)
     exact = from.distance_to(near) + grid.dy + far.distance_to(to)
     if to.x < far.x { errors.add(arrivals, to, exact, 1.0) }
   }
@@ -114,11 +109,11 @@ fn wall(edit errors: Errors, edit rng: Rng, grid: Grid) {
 // One row is up to a hundred times slower. A crossing is at the speed of the open ground.
 fn strip(edit errors: Errors, edit rng: Rng, grid: Grid) {
   (row, slow) = (rng.between(1, 10), (0.01).pow(rng.float()))
-  from = draw(edit rng, grid, high: row)
+  from = draw_in_rows(edit rng, grid, 0, row)
   speeds = grid.map(cell => if cell.row == row { slow } else { 1.0 })
   arrivals = fronts.accurate_march(grid, speeds, [PointSource { position: from }])
   for _ in 0..trips_per_scene {
-    to = draw(edit rng, grid, low: row + 1)
+    to = draw_in_rows(edit rng, grid, row + 1, side)
     errors.add(arrivals, to, refracted(to.x - from.x, to.y - from.y - grid.dy, grid.dy, slow), 1.0)
   }
 }
@@ -127,12 +122,12 @@ fn strip(edit errors: Errors, edit rng: Rng, grid: Grid) {
 // speed.
 fn boundary(edit errors: Errors, edit rng: Rng, grid: Grid) {
   (row, speed) = (rng.between(1, 10), (10.0).pow(2.0 * rng.float() - 1.0))
-  from = draw(edit rng, grid, high: row)
+  from = draw_in_rows(edit rng, grid, 0, row)
   speeds = grid.map(cell => if cell.row < row { 1.0 } else { speed })
   arrivals = fronts.accurate_march(grid, speeds, [PointSource { position: from }])
   edge = (F64(row) - 0.5) * grid.dy
   for _ in 0..trips_per_scene {
-    to = draw(edit rng, grid, low: row)
+    to = draw_in_rows(edit rng, grid, row, side)
     exact = refracted(to.x - from.x, edge - from.y, to.y - edge, speed)
     errors.add(arrivals, to, exact, 1.0 / min(speed, 1.0))
   }

@@ -1,17 +1,17 @@
 // Measures how much longer than its time a route over a slow strip takes to walk. The argument is
 // the number of scenes of each kind.
 
-import fronts { Cell, Grid, PointSource, Position, Source, Waypoint }
+import fronts { Cell, Grid, PointSource, Source, Waypoint }
 import random { Rng }
 import ../src/legs { Leg }
+import ../support/places { draw_in, either_border }
+import ../support/scenes { Method }
 
 const side = 20
 const trips_per_scene = 100
 
 // A trip is short if its ends are less than this many cells apart, by the larger spacing.
 const short_trip = 5.0
-
-type Method = plain | accurate
 
 // The most that any short trip took, and any other, as a multiple of its time.
 type Worst { short: F64 = 0.0, long: F64 = 0.0 }
@@ -50,14 +50,15 @@ fn Worst.measure(edit self, edit rng: Rng, grid: Grid, method: Method, count: Si
   arrivals = match method {
     :plain => fronts.march(grid, speeds, cells.map(cell => Source { cell }))
     :accurate => {
-      sources = cells.map(cell => PointSource { position: draw_in(edit rng, grid, cell) })
+      sources =
+        cells.map(cell => PointSource { position: draw_in(edit rng, grid, cell, either_border) })
       fronts.accurate_march(grid, speeds, sources)
     }
   }
 
   for _ in 0..trips_per_scene {
     cell = away.draw(edit rng)
-    start = draw_in(edit rng, grid, cell)
+    start = draw_in(edit rng, grid, cell, either_border)
     route = arrivals.route_at(start) else panic("every cell is open")
     time = arrivals.time_at(start) else panic("every cell is open")
     ratio = walk(grid, speeds, route) / time
@@ -84,14 +85,4 @@ fn walk(grid: Grid, speeds: [F64], route: [Waypoint]) -> F64 {
   }
 
   total
-}
-
-fn draw_in(edit rng: Rng, grid: Grid, cell: Cell) -> Position {
-  (x, y) = (draw_offset(edit rng), draw_offset(edit rng))
-  Position((F64(cell.column) + x) * grid.dx, (F64(cell.row) + y) * grid.dy)
-}
-
-// Half of these are at a border, where a route has the least room to bend.
-fn draw_offset(edit rng: Rng) -> F64 {
-  if rng.chance(0.5) { rng.float() - 0.5 } else { [-0.5, 0.499][rng.below(2)] }
 }

@@ -2,6 +2,7 @@
 
 import fronts { Arrivals, Cell, Grid, PointSource, Position, Source }
 import random
+import ../support/places { draw_anywhere }
 
 const side = 1001
 
@@ -79,12 +80,12 @@ fn cross_rough_ground(grid: Grid) {
 fn cross_even_ground(grid: Grid) {
   var rng = random.new(2)
   sources = List.filled_by(4, label => {
-    PointSource { position: draw_position(edit rng, grid), label, start: 100.0 * rng.float() }
+    PointSource { position: draw_anywhere(edit rng, grid), label, start: 100.0 * rng.float() }
   })
 
   arrivals = fronts.accurate_march(grid, grid.map(_ => 1.0), sources)
   for trip in 0..200_000 {
-    to = draw_position(edit rng, grid)
+    to = draw_anywhere(edit rng, grid)
     walks = sources.map(source => source.start + source.position.distance_to(to))
     first = walks.find_min_by(walk => walk) else panic("there are sources")
     if walks.count(walk => walk < walks[first] + 3.0) > 1 { continue }
@@ -96,10 +97,6 @@ fn cross_even_ground(grid: Grid) {
       panic("a route doesn't end exactly at its source")
     }
   }
-}
-
-fn draw_position(edit rng: random.Rng, grid: Grid) -> Position {
-  Position((F64(side) * rng.float() - 0.5) * grid.dx, (F64(side) * rng.float() - 0.5) * grid.dy)
 }
 
 // A border that drifts by a little in each cell would be far off by the edge of the grid.

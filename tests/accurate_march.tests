@@ -1,7 +1,8 @@
 // The accurate march's sources, its times at the centers of cells, and its refusals.
 
 import fronts { Cell, Grid, PointSource, Position, accurate_march }
-import ./scenes { is_near, source_at }
+import ../support/measures { is_near }
+import ../support/scenes { source_at }
 
 test "on even ground, a center's time is that of the straight walk" {
   grid = Grid(40, 40, 1.0, each(1.0, 0.2, 1e-3, 50.0))

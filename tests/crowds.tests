@@ -1,7 +1,8 @@
 // Labels and routes among many sources. The grids are large enough for a drift to show.
 
 import fronts { Arrivals, Cell }
-import ./scenes { Ground, Landmark, Method, Scene, length }
+import ../support/measures { length }
+import ../support/scenes { Ground, Landmark, Method, Scene }
 
 test "a cell's source, marching alone, is nearly the first there" (seed: u32, ground: Ground) {
   scene = Scene.crowded(seed, ground, side: 200).using(each(Method.all), seed)

@@ -2,7 +2,7 @@
 
 import fronts { Cell, Grid, signed_distances }
 import random
-import ./scenes { Numbers, Scene, neighbors }
+import ../support/scenes { Numbers, Scene, neighbors }
 
 const far = F64.infinity()
 

@@ -1,7 +1,7 @@
 // Input that both marches treat alike: none at all, and several faults at once.
 
 import fronts { Cell, Grid, Position, Source }
-import ./scenes { Method, Scene }
+import ../support/scenes { Method, Scene }
 
 test "a march with no sources has no answers, but still refuses a bad tolerance" {
   grid = each(Grid(3, 2), Grid(0, 0))

@@ -2,7 +2,8 @@
 
 import fronts { Cell, Grid, Position, Source, accurate_march, march }
 import random
-import ./scenes { Method, Numbers, Scene, is_near, source_at, walk }
+import ../support/measures { is_near, walk }
+import ../support/scenes { Method, Numbers, Scene, source_at }
 
 test "a head start moves the border, and an unreached cell has no label" {
   sources = [

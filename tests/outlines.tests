@@ -2,7 +2,7 @@
 
 import fronts { Cell, Grid, signed_distances }
 import random
-import ./scenes { Numbers, Scene, shifted }
+import ../support/scenes { Numbers, Scene, shifted }
 
 test "a level that falls steeply toward a neighbor on its own side makes no outline" {
   expect signed_distances(Grid(2, 2, dx: 10.0), [1.0, -1.0, 100.0, -100.0])

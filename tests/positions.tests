@@ -2,7 +2,9 @@
 
 import fronts { Cell, Grid, Position, Source, accurate_march, march }
 import random
-import ./scenes { Method, Numbers, Scene, is_near, positions_in, source_at }
+import ../support/measures { is_near }
+import ../support/places { positions_in }
+import ../support/scenes { Method, Numbers, Scene, source_at }
 
 test "a position's time allows for where in its cell it lies" {
   var scene = Scene { grid: Grid(5, 1), speeds: [1.0; 5], sources: [Source { cell: Cell(0, 0) }] }

@@ -4,9 +4,9 @@ import fronts {
   Arrivals, Cell, Grid, PointSource, Position, Source, Waypoint, accurate_march, march,
 }
 import random
-import ./scenes {
-  Method, Numbers, Scene, distance, draw_position, length, neighbors, positions_in, source_at, walk,
-}
+import ../support/measures { distance, length, walk }
+import ../support/places { draw_position, positions_in }
+import ../support/scenes { Method, Numbers, Scene, neighbors, source_at }
 
 test "a route runs from a cell's center to its source's" {
   arrivals = march(Grid(5, 1, dx: 2.0), [1.0, 1.0, 1.0, 0.0, 1.0], [Source { cell: Cell(0, 0) }])

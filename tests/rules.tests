@@ -1,7 +1,7 @@
 // The rules of both marches, on random scenes.
 
 import fronts { Cell }
-import ./scenes { Method, Numbers, Scene, neighbors }
+import ../support/scenes { Method, Numbers, Scene, neighbors }
 
 test "cells are settled once each, in nondecreasing time" (seed: u32, numbers: Numbers) {
   arrivals = Scene(seed, numbers).using(each(Method.all), seed).march()

@@ -1,7 +1,8 @@
 // Short routes, on small examples.
 
 import fronts { Arrivals, Cell, Grid, Position, Source, Waypoint, accurate_march, march }
-import ./scenes { Method, Scene, source_at, walk }
+import ../support/measures { walk }
+import ../support/scenes { Method, Scene, source_at }
 
 test "a straight trip is just its two ends" {
   arrivals = open_ground()

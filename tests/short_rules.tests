@@ -2,7 +2,9 @@
 
 import fronts { Arrivals, Position, Waypoint }
 import random
-import ./scenes { Ground, Method, Numbers, Scene, draw_position, walk }
+import ../support/measures { walk }
+import ../support/places { draw_position }
+import ../support/scenes { Ground, Method, Numbers, Scene }
 
 // These are in cells, by the larger spacing.
 const tolerances = [0.0, 1e-3, 0.1, 0.5, 3.0, F64.infinity()]

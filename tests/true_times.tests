@@ -3,7 +3,9 @@
 import fronts { Arrivals, Cell, Grid, PointSource, Position, accurate_march }
 import math { tau }
 import random { Rng }
-import ./scenes { draw_position, is_near, positions_in, source_at }
+import ../support/measures { is_near }
+import ../support/places { draw_position, positions_in }
+import ../support/scenes { source_at }
 
 // How high a cell is, for a width of 1.
 const heights = [1.0, 1.0, 0.7, 0.2, 0.01, 1e-9, 3.0, 40.0]

@@ -1,8 +1,9 @@
-// Random scenes for the tests to share.
+// Scenes for the tests, test/large.stet and the benchmarks to share.
 
-import fronts { Arrivals, Cell, Grid, PointSource, Position, Source, Waypoint }
+import fronts { Arrivals, Cell, Grid, PointSource, Position, Source }
 import math { tau }
 import random { Rng }
+import ./places { draw_in }
 
 // A scene for the accurate march also has a position for each source.
 pub data Scene {
@@ -138,24 +139,6 @@ pub fn Scene.using(self, method: Method, seed: u32) -> Scene {
   Scene { ..self, positions: @sources.map(source => draw_in(edit rng, @grid, source.cell)) }
 }
 
-pub fn draw_position(edit rng: Rng, grid: Grid) -> Position {
-  cell = grid.cell(rng.below(grid.cell_count))
-  draw_in(edit rng, grid, cell)
-}
-
-fn draw_in(edit rng: Rng, grid: Grid, cell: Cell) -> Position {
-  (x, y) = (draw_offset(edit rng), draw_offset(edit rng))
-  position = Position((F64(cell.column) + x) * grid.dx, (F64(cell.row) + y) * grid.dy)
-
-  // With the very smallest spacing, only the center is sure to be in the cell.
-  if grid.cell_at(position) == cell { position } else { grid.center(cell) }
-}
-
-// Half of these are on a center or a border, where neighbors tie.
-fn draw_offset(edit rng: Rng) -> F64 {
-  if rng.chance(0.5) { rng.float() - 0.5 } else { -0.5 * F64(rng.below(2)) }
-}
-
 pub fn Scene.points(self) -> List<PointSource> {
   List.filled_by(@sources.size, at => {
     Source { cell, label, start } = @sources[at]
@@ -192,23 +175,8 @@ pub fn Scene.is_open(self, cell: Cell) -> Bool {
   @grid.index(cell) is some(index) and @speeds[index] > 0.0
 }
 
-// Returns a cell's center, its corners and the middles of its sides, or as near as belongs to it.
-pub fn positions_in(grid: Grid, cell: Cell) -> List<Position> {
-  offsets = [-0.5, 0.0, 0.499]
-  around = offsets.flat_map(x => offsets.map(y => {
-    Position((F64(cell.column) + x) * grid.dx, (F64(cell.row) + y) * grid.dy)
-  }))
-
-  // With the very smallest spacing, some of those round into another cell.
-  around.filter(position => grid.cell_at(position) == cell)
-}
-
 pub fn source_at(x: F64, y: F64, label: Int = 0, start: F64 = 0.0) -> PointSource {
   PointSource { position: Position(x, y), label, start }
-}
-
-pub fn is_near(time: F64?, expected: F64, tolerance: F64) -> Bool {
-  time is some(found) and (found - expected).abs() <= tolerance
 }
 
 pub fn shifted(cell: Cell, columns: Int, rows: Int) -> Cell {
@@ -217,42 +185,4 @@ pub fn shifted(cell: Cell, columns: Int, rows: Int) -> Cell {
 
 pub fn neighbors(cell: Cell) -> [Cell; 4] {
   [shifted(cell, -1, 0), shifted(cell, 1, 0), shifted(cell, 0, -1), shifted(cell, 0, 1)]
-}
-
-pub fn distance(a: Waypoint, b: Waypoint) -> F64 { (a.x - b.x).hypot(a.y - b.y) }
-
-pub fn length(route: [Waypoint]) -> F64 {
-  var total = 0.0
-  for at in 1..route.size { total += distance(route[at - 1], route[at]) }
-  total
-}
-
-// Returns how long it takes to go straight between the waypoints, at the speed of each cell on the
-// way. Unlike the package, it tries every cell between a leg's ends.
-pub fn walk(grid: Grid, speeds: [F64], route: [Waypoint]) -> F64 {
-  var total = 0.0
-  for at in 1..route.size {
-    (a, b) = (route[at - 1], route[at])
-    for column in min(a.cell.column, b.cell.column)..=max(a.cell.column, b.cell.column) {
-      x = part_in_line(a.x, b.x, column, grid.dx)
-      for row in min(a.cell.row, b.cell.row)..=max(a.cell.row, b.cell.row) {
-        y = part_in_line(a.y, b.y, row, grid.dy)
-        (part, speed) = (min(x.1, y.1) - max(x.0, y.0), speeds[row * grid.columns + column])
-        if part > 0.0 {
-          total += part * ((b.x - a.x) / speed).hypot((b.y - a.y) / speed)
-        }
-      }
-    }
-  }
-
-  total
-}
-
-// Returns the first and last parts of the way between two coordinates that are in a column or a
-// row.
-fn part_in_line(from: F64, to: F64, line: Int, spacing: F64) -> (F64, F64) {
-  if from == to { return (0.0, 1.0) }
-  low = ((F64(line) - 0.5) * spacing - from) / (to - from)
-  high = ((F64(line) + 0.5) * spacing - from) / (to - from)
-  (max(min(low, high), 0.0), min(max(low, high), 1.0))
 }
