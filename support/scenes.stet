@@ -5,13 +5,8 @@ import math { tau }
 import random { Rng }
 import ./places { draw_in }
 
-// A scene for the accurate march also has a position for each source.
-pub data Scene {
-  grid: Grid,
-  speeds: List<F64>,
-  sources: List<Source>,
-  positions: List<Position>? = none,
-}
+// `method` says which march to run. The plain one starts from the centers of the sources' cells.
+pub data Scene { grid: Grid, speeds: List<F64>, sources: List<PointSource>, method: Method }
 
 pub type Method = plain | accurate
 
@@ -47,7 +42,7 @@ pub fn Scene.new(seed: u32, numbers: Numbers, min_side: Size = 1, max_side: Size
     }
   }
 
-  Scene { grid, speeds, sources }
+  Scene.centered(grid, speeds, sources)
 }
 
 // No open cell is slower than 1, or wider, so a crossing takes at most 1.
@@ -63,7 +58,7 @@ fn Ground.draw(self, cell: Cell, edit rng: Rng) -> F64 {
 }
 
 // Sources are strung along a line or an arc, so that their regions are long and narrow, and run at
-// any angle. Each one's label is its position.
+// any angle. Each one's label is its index.
 pub fn Scene.crowded(seed: u32, ground: Ground, side: Size) -> Scene {
   var rng = random.new(seed)
   grid = Grid(side, side, dy: if rng.chance(0.5) { 1.0 } else { 0.4 })
@@ -82,7 +77,7 @@ pub fn Scene.crowded(seed: u32, ground: Ground, side: Size) -> Scene {
     (x, y, heading) = (x + gap * heading.cos(), y + gap * heading.sin(), heading + turn)
   }
 
-  Scene { grid, speeds, sources }
+  Scene.centered(grid, speeds, sources)
 }
 
 // One thing in the middle of otherwise even ground, so that some fronts meet it and others don't.
@@ -100,7 +95,7 @@ fn Landmark.speed(self, cell: Cell) -> F64 {
   }
 }
 
-// The sources are anywhere, and the first is often in the middle. Each one's label is its position.
+// The sources are anywhere, and the first is often in the middle. Each one's label is its index.
 pub fn Scene.around(seed: u32, landmark: Landmark) -> Scene {
   var rng = random.new(seed)
   grid = Grid(101, 101)
@@ -114,17 +109,21 @@ pub fn Scene.around(seed: u32, landmark: Landmark) -> Scene {
     }
   }
 
-  Scene { grid, speeds: grid.map(cell => landmark.speed(cell)), sources }
+  Scene.centered(grid, grid.map(cell => landmark.speed(cell)), sources)
 }
 
 // Each source is at the center of its cell.
-pub fn Scene.centered(grid: Grid, speeds: [F64], sources: [Source], method: Method) -> Scene {
-  var scene = Scene { grid, speeds, sources }
-  if method == :accurate {
-    scene.positions = sources.map(source => grid.center(source.cell))
-  }
+pub fn Scene.centered(
+  grid: Grid,
+  speeds: [F64],
+  sources: [Source],
+  method: Method = :plain,
+) -> Scene {
+  points = sources.map(source => {
+    PointSource { position: grid.center(source.cell), label: source.label, start: source.start }
+  })
 
-  scene
+  Scene { grid, speeds, sources: points, method }
 }
 
 pub fn Scene.from_center(grid: Grid, speeds: [F64], cell: Cell, method: Method) -> Scene {
@@ -133,18 +132,19 @@ pub fn Scene.from_center(grid: Grid, speeds: [F64], cell: Cell, method: Method) 
 
 // For the accurate march, moves each source to somewhere in its cell.
 pub fn Scene.using(self, method: Method, seed: u32) -> Scene {
-  if method == :plain { return self }
+  if method == :plain { return Scene { ..self, method } }
 
   var rng = random.new(seed)
-  Scene { ..self, positions: @sources.map(source => draw_in(edit rng, @grid, source.cell)) }
+  sources = @sources.map(source => {
+    PointSource { ..source, position: draw_in(edit rng, @grid, @cell_of(source)) }
+  })
+
+  Scene { ..self, sources, method }
 }
 
-pub fn Scene.points(self) -> List<PointSource> {
-  List.filled_by(@sources.size, at => {
-    Source { cell, label, start } = @sources[at]
-    position = if @positions is some(positions) { positions[at] } else { @grid.center(cell) }
-    PointSource { position, label, start }
-  })
+// A source that's off the grid gets a cell that's off it too.
+pub fn Scene.cell_of(self, source: PointSource) -> Cell {
+  @grid.cell_at(source.position) else Cell(-1, -1)
 }
 
 // Returns when a source is due at a cell's center, or none if it's in another cell.
@@ -155,21 +155,24 @@ pub fn Scene.due(self, source: PointSource, cell: Cell) -> F64? {
 
 // The default limit takes in every time that doesn't overflow.
 pub fn Scene.march(self, limit: F64 = F64.max_value()) -> Arrivals {
-  if @positions is not none {
-    return fronts.accurate_march(@grid, @speeds, @points(), limit)
-  }
+  match @method {
+    :plain => {
+      sources = @sources.map(source => {
+        Source { cell: @cell_of(source), label: source.label, start: source.start }
+      })
 
-  fronts.march(@grid, @speeds, @sources, limit)
+      fronts.march(@grid, @speeds, sources, limit)
+    }
+    :accurate => fronts.accurate_march(@grid, @speeds, @sources, limit)
+  }
 }
 
 pub fn Scene.unlabeled(self) -> Scene {
-  Scene { ..self, sources: @sources.map(source => Source { ..source, label: 0 }) }
+  Scene { ..self, sources: @sources.map(source => PointSource { ..source, label: 0 }) }
 }
 
 // Leaves out all the sources but one.
-pub fn Scene.only(self, at: Size) -> Scene {
-  Scene { ..self, sources: [@sources[at]], positions: @positions.map(all => copy all[at..at + 1]) }
-}
+pub fn Scene.only(self, at: Size) -> Scene { Scene { ..self, sources: [@sources[at]] } }
 
 pub fn Scene.is_open(self, cell: Cell) -> Bool {
   @grid.index(cell) is some(index) and @speeds[index] > 0.0

@@ -7,8 +7,7 @@ import ../support/places { positions_in }
 import ../support/scenes { Method, Numbers, Scene, source_at }
 
 test "a position's time allows for where in its cell it lies" {
-  var scene = Scene { grid: Grid(5, 1), speeds: [1.0; 5], sources: [Source { cell: Cell(0, 0) }] }
-  if each(Method.all) == :accurate { scene.positions = [Position(0.0, 0.0)] }
+  scene = Scene.from_center(Grid(5, 1), [1.0; 5], Cell(0, 0), each(Method.all))
   arrivals = scene.march(F64.infinity())
   inside = Position(2.4, 0.0)
   expect is_near(arrivals.time_at(inside), 2.4, 1e-12)
@@ -106,8 +105,8 @@ test "however slow its cell, no position is over a crossing early for open groun
   })
 
   sources = [Source { cell: Cell(rng.below(wall), rng.below(gap + 1)) }]
-  scene = Scene { grid, speeds, sources }.using(each(Method.all), seed)
-  (arrivals, from, gap_y) = (scene.march(), scene.points()[0].position, (F64(gap) - 0.5) * grid.dy)
+  scene = Scene.centered(grid, speeds, sources).using(each(Method.all), seed)
+  (arrivals, from, gap_y) = (scene.march(), scene.sources[0].position, (F64(gap) - 0.5) * grid.dy)
   for cell in arrivals.order() {
     for to in positions_in(grid, cell) {
       // A trip up to the gap and back is at least as long as one to its end's mirror image.
@@ -120,12 +119,12 @@ test "however slow its cell, no position is over a crossing early for open groun
 
 test "a position is reached with its cell, and after its source" (seed: u32, numbers: Numbers) {
   scene = Scene(seed, numbers).using(each(Method.all), seed)
-  (arrivals, points) = (scene.march(), scene.points())
+  arrivals = scene.march()
   for index, speed in scene.speeds {
     cell = scene.grid.cell(index)
     center = scene.grid.center(cell)
     expect arrivals.time_at(center)?.bits() == arrivals.time(cell)?.bits()
-    claimant = points.first_where(source => {
+    claimant = scene.sources.first_where(source => {
       scene.due(source, cell) is some(due) and arrivals.time(cell) == due
     })
 

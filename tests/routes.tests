@@ -134,7 +134,7 @@ test "a route over a slow strip takes at most a tenth longer than its time" (see
   var home = rng.below(grid.cell_count)
   while banks[home] == 0 { home = rng.below(grid.cell_count) }
   speeds = banks.map(bank => if bank == 0 { slow } else { 1.0 })
-  scene = Scene { grid, speeds, sources: [Source { cell: grid.cell(home) }] }
+  scene = Scene.centered(grid, speeds, [Source { cell: grid.cell(home) }])
   arrivals = scene.using(each(Method.all), seed).march()
   for _ in 0..60 {
     start = draw_position(edit rng, grid)
@@ -184,8 +184,7 @@ fn check_waypoints(scene: Scene, arrivals: Arrivals, route: [Waypoint]) {
   }
 
   label = arrivals.label(cell) else panic("a settled cell has a label")
-  claimant =
-    scene.points().first_where(source => scene.due(source, route[last].cell) == times[last])
+  claimant = scene.sources.first_where(source => scene.due(source, route[last].cell) == times[last])
   expect claimant?.position == route[last].position() and claimant?.label == label
 }
 

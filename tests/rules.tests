@@ -54,14 +54,14 @@ test "no step takes longer than at the slower cell's speed" (seed: u32, numbers:
 
 test "no cell is late for its source, or earlier than its label's" (seed: u32, numbers: Numbers) {
   scene = Scene(seed, numbers).using(:accurate, seed)
-  (arrivals, points) = (scene.march(), scene.points())
-  dues = List.filled_by(points.size, at => {
-    (points[at].label, scene.due(points[at], scene.sources[at].cell) else panic("it's in its cell"))
+  arrivals = scene.march()
+  dues = scene.sources.map(source => {
+    (source.label, scene.due(source, scene.cell_of(source)) else panic("it's in its cell"))
   })
 
   for at, (_, due) in dues {
     if due.is_finite() {
-      expect arrivals.time(scene.sources[at].cell) is some(time) and time <= due
+      expect arrivals.time(scene.cell_of(scene.sources[at])) is some(time) and time <= due
     }
   }
 
@@ -83,7 +83,7 @@ test "times match those found by sweeping until nothing changes" (seed: u32) {
 }
 
 fn flood(scene: Scene) -> Set<Cell> {
-  var joined = Set<Cell>(), pending = scene.sources.map(source => source.cell)
+  var joined = Set<Cell>(), pending = scene.sources.map(source => scene.cell_of(source))
   while pending.pop() is some(cell) {
     if scene.is_open(cell) and joined.add(cell) { pending.extend(neighbors(cell)) }
   }
@@ -95,7 +95,9 @@ fn flood(scene: Scene) -> Set<Cell> {
 fn sweep(scene: Scene) -> List<F64> {
   grid = scene.grid
   var times = grid.map(cell => {
-    scene.sources.filter(source => source.cell == cell).min_by(source => source.start)?.start
+    scene.sources
+        .filter(source => scene.cell_of(source) == cell)
+        .min_by(source => source.start)?.start
       else F64.infinity()
   })
 
