@@ -3,6 +3,7 @@
 
 import fronts { Arrivals, Cell, Grid, PointSource, Position }
 import random { Rng }
+import ../support/measures { exact_time }
 import ../support/places { draw_in_rows }
 
 // The most that any time was early, and late.
@@ -63,14 +64,14 @@ fn crowd(edit errors: Errors, edit rng: Rng, grid: Grid, most: Int, margin: F64)
   var sources: List<PointSource> = [PointSource { position: draw_in_rows(edit rng, grid, 0, side) }]
   for count in 1..rng.between(1, most) {
     (position, rival) = (draw_in_rows(edit rng, grid, 0, side), sources[rng.below(count)])
-    start = rival.start + rival.position.distance_to(position) - 10.0 * rng.float()
+    start = exact_time(rival, position) - 10.0 * rng.float()
     sources.push(PointSource { position, start })
   }
 
   arrivals = fronts.accurate_march(grid, grid.map(_ => 1.0), sources)
   for _ in 0..trips_per_scene {
     to = draw_in_rows(edit rng, grid, 0, side)
-    times = sources.map(source => source.start + source.position.distance_to(to)).sorted()
+    times = sources.map(source => exact_time(source, to)).sorted()
     if times.size == 1 or times[1] - times[0] >= margin { errors.add(arrivals, to, times[0], 1.0) }
   }
 }

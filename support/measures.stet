@@ -1,9 +1,15 @@
 // Geometry to check the package's answers by. It shares no code with the package.
 
-import fronts { Grid, Waypoint }
+import fronts { Grid, PointSource, Position, Waypoint }
 
 pub fn is_near(time: F64?, expected: F64, tolerance: F64) -> Bool {
   time is some(found) and (found - expected).abs() <= tolerance
+}
+
+// Returns when a source's front gets to a position on open ground, at a speed of 1.
+pub fn exact_time(source: PointSource, position: Position) -> F64 {
+  (x, y) = (position.x - source.position.x, position.y - source.position.y)
+  source.start + (x * x + y * y).sqrt()
 }
 
 pub fn distance(a: Waypoint, b: Waypoint) -> F64 { (a.x - b.x).hypot(a.y - b.y) }

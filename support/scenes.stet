@@ -174,6 +174,22 @@ pub fn Scene.unlabeled(self) -> Scene {
 // Leaves out all the sources but one.
 pub fn Scene.only(self, at: Size) -> Scene { Scene { ..self, sources: [@sources[at]] } }
 
+// Returns the most that any cell's source is behind the first, when each marches alone. Each
+// source's label has to be its index.
+pub fn Scene.lateness_by_lone_marches(self) -> F64 {
+  alone = List.filled_by(@sources.size, at => {
+    @only(at).march().times().map(time => time else F64.infinity())
+  })
+
+  var worst = 0.0
+  for index, label in @march().labels() {
+    claimed = alone[label else continue][index]
+    for times in alone { worst = max(worst, claimed - times[index]) }
+  }
+
+  worst
+}
+
 pub fn Scene.is_open(self, cell: Cell) -> Bool {
   @grid.index(cell) is some(index) and @speeds[index] > 0.0
 }

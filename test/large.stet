@@ -2,7 +2,9 @@
 
 import fronts { Arrivals, Cell, Grid, PointSource, Position, Source }
 import random
+import ../support/measures { exact_time }
 import ../support/places { draw_anywhere }
+import ../support/scenes { Scene }
 
 const side = 1001
 
@@ -86,7 +88,7 @@ fn cross_even_ground(grid: Grid) {
   arrivals = fronts.accurate_march(grid, grid.map(_ => 1.0), sources)
   for trip in 0..200_000 {
     to = draw_anywhere(edit rng, grid)
-    walks = sources.map(source => source.start + source.position.distance_to(to))
+    walks = sources.map(source => exact_time(source, to))
     first = walks.find_min_by(walk => walk) else panic("there are sources")
     if walks.count(walk => walk < walks[first] + 3.0) > 1 { continue }
 
@@ -107,15 +109,9 @@ fn divide_between_sources(grid: Grid, speeds: [F64]) {
     PointSource { position: Position(810.0, 730.0), label: 2 },
   ]
 
-  alone = sources.map(source => {
-    fronts.accurate_march(grid, speeds, [source]).times().map(time => time else F64.infinity())
-  })
-
-  for index, label in fronts.accurate_march(grid, speeds, sources).labels() {
-    claimed = alone[label else continue][index]
-    if alone.any(times => claimed - times[index] > 3.0) {
-      panic("a cell's source is far behind the first")
-    }
+  scene = Scene { grid, speeds, sources, method: :accurate }
+  if not (scene.lateness_by_lone_marches() <= 3.0) {
+    panic("a cell's source is far behind the first")
   }
 }
 

@@ -8,14 +8,15 @@ test "a cell's source, marching alone, is nearly the first there" (seed: u32, gr
   scene = Scene.crowded(seed, ground, side: 200).using(each(Method.all), seed)
 
   // A gap between walls goes wholly to one label, so near ties at several gaps can add up.
-  expect worst_lateness(scene) <= if ground == :walled { 3.0 } else { 2.0 }
+  expect scene.lateness_by_lone_marches() <= if ground == :walled { 3.0 } else { 2.0 }
 }
 
 test "a cell's source is nearly first when only some fronts meet a wall or a change of speed" (
   seed: u32,
   landmark: Landmark,
 ) {
-  expect worst_lateness(Scene.around(seed, landmark).using(each(Method.all), seed)) <= 3.0
+  scene = Scene.around(seed, landmark).using(each(Method.all), seed)
+  expect scene.lateness_by_lone_marches() <= 3.0
 }
 
 test "labels hardly lengthen a route" (seed: u32) {
@@ -25,21 +26,6 @@ test "labels hardly lengthen a route" (seed: u32) {
     cell = scene.grid.cell(index)
     expect time_by_route(labeled, cell) - time_by_route(unlabeled, cell) <= 2.0
   }
-}
-
-// Returns the most that any cell's source is behind the first, when each marches alone.
-fn worst_lateness(scene: Scene) -> F64 {
-  alone = List.filled_by(scene.sources.size, at => {
-    scene.only(at).march().times().map(time => time else F64.infinity())
-  })
-
-  var worst = 0.0
-  for index, label in scene.march().labels() {
-    claimed = alone[label else continue][index]
-    for times in alone { worst = max(worst, claimed - times[index]) }
-  }
-
-  worst
 }
 
 // Returns when someone who left with the route's source, at a speed of 1, would get to the cell.

@@ -2,7 +2,7 @@
 
 import fronts { Cell, Grid, Position, Source, accurate_march, march }
 import random
-import ../support/measures { is_near, walk }
+import ../support/measures { exact_time, is_near, walk }
 import ../support/scenes { Method, Numbers, Scene, source_at }
 
 test "a head start moves the border, and an unreached cell has no label" {
@@ -54,7 +54,7 @@ test "on open ground, a cell's source is nearly the first to arrive" (seed: u32)
   })
 
   // A border compares two fronts, and on a grid of this size each one's time is off by up to 1.25.
-  expect worst_lateness(grid, sources) <= 2.5
+  expect lateness_by_exact_times(grid, sources) <= 2.5
 }
 
 test "a label gains nothing from a close contest between two others" {
@@ -64,7 +64,7 @@ test "a label gains nothing from a close contest between two others" {
     Source { cell: Cell(13, 23), label: 2, start: 3.85 },
   ]
 
-  expect worst_lateness(Grid(50, 50), sources) <= 1.25
+  expect lateness_by_exact_times(Grid(50, 50), sources) <= 1.25
 }
 
 test "far from a slanted row of sources, a cell goes to the one that it faces" {
@@ -102,21 +102,16 @@ test "one fast cell doesn't win its source a whole region" {
   expect arrivals.route_at(address)?.last()?.position() == near.position
 }
 
-// Returns the most that any cell's source is behind the first to arrive, by exact geometry. Each
-// source's label has to be its position.
-fn worst_lateness(grid: Grid, sources: [Source]) -> F64 {
+// Returns the most that any cell's source is behind the first to arrive, in the plain march on open
+// ground. Each source's label has to be its index.
+fn lateness_by_exact_times(grid: Grid, sources: [Source]) -> F64 {
+  scene = Scene.centered(grid, grid.map(_ => 1.0), sources)
   var worst = 0.0
-  for index, label in march(grid, grid.map(_ => 1.0), sources).labels() {
-    cell = grid.cell(index)
-    claimed = exact_time(grid, sources[label else panic("open ground is all reached")], cell)
-    for other in sources { worst = max(worst, claimed - exact_time(grid, other, cell)) }
+  for index, label in march(grid, scene.speeds, sources).labels() {
+    center = grid.center(grid.cell(index))
+    claimed = exact_time(scene.sources[label else panic("open ground is all reached")], center)
+    for other in scene.sources { worst = max(worst, claimed - exact_time(other, center)) }
   }
 
   worst
-}
-
-fn exact_time(grid: Grid, source: Source, cell: Cell) -> F64 {
-  x = F64(cell.column - source.cell.column) * grid.dx
-  y = F64(cell.row - source.cell.row) * grid.dy
-  source.start + x.hypot(y)
 }

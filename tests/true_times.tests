@@ -3,7 +3,7 @@
 import fronts { Arrivals, Cell, Grid, PointSource, Position, accurate_march }
 import math { tau }
 import random { Rng }
-import ../support/measures { is_near }
+import ../support/measures { exact_time, is_near }
 import ../support/places { draw_position, positions_in }
 import ../support/scenes { source_at }
 
@@ -100,10 +100,6 @@ test "a ring of sources doesn't close in early on one that's inside it" {
   })
 
   check_leaders(grid, ring + [source_at(60.2, 59.9, label: 60, start: 54.0)])
-}
-
-fn exact_time(source: PointSource, position: Position) -> F64 {
-  source.start + source.position.distance_to(position)
 }
 
 // The speed is 1, and each source's label has to be its place in the list.
