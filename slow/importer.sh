@@ -15,14 +15,20 @@ if grep -E 'unproved guard|may not terminate' ../added; then exit 1; fi
 
 rm -f src/main.tests
 
-# Releases one of the examples, counting from 1, and looks for a line in what it prints.
-check_example() {
-  awk -v wanted="$1" '/^```/ { inside = /stet/ && ++count == wanted; next } inside' \
-    "$package/README.md" > src/main.stet
-  stet release
-  stet run | grep -x "$2"
+# Prints the README's block of code that's in a language and has a number, counting from 1.
+block() {
+  awk -v fence="\`\`\`$1" -v wanted="$2" \
+    '/^```/ { inside = $0 == fence && ++count == wanted; next } inside' "$package/README.md"
 }
 
-check_example 1 'source 1 arrives at 9.6'
-check_example 2 'station 1 arrives at 7.00'
-check_example 3 '6 waypoints will do'
+# Each example has to print exactly the block of text that has its number.
+examples=$(grep -c '^```stet$' "$package/README.md")
+for number in $(seq "$examples"); do
+  block stet "$number" > src/main.stet
+  block text "$number" > ../expected
+  stet release
+  stet run > ../printed
+  diff ../expected ../printed
+done
+
+echo "all $examples examples print what README.md shows"
