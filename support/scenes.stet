@@ -84,7 +84,7 @@ pub fn Scene.crowded(seed: u32, ground: Ground, side: Size) -> Scene {
 pub type Landmark = fast_cell | road | hill | hollow | wall | disc
 
 fn Landmark.speed(self, cell: Cell) -> F64 {
-  radius = F64(cell.column - 50).hypot(F64(cell.row - 50))
+  radius = (F64(cell.column) - 50.0).hypot(F64(cell.row) - 50.0)
   match self {
     :fast_cell => if radius == 0.0 { 2.0 } else { 1.0 }
     :road => if cell.row == 50 { 3.0 } else { 1.0 }
