@@ -37,8 +37,8 @@ pub type Front {
   pub readonly grid: Grid,
   pub readonly order: List<Size>,
   slots: List<Slot>,
-  queue: Heap<Entry>,
   tracks: Tracks?,
+  queue: Heap<Entry>,
 }
   where slots.size == grid.cell_count
     and order.size <= grid.cell_count
@@ -105,17 +105,17 @@ fn seeded(grid: Grid, speeds: [F64], seeds: [Seed], method: Method) -> Front {
   claim result.grows_from(seeds) and result.leads_back()
   claim result.keeps_up_with(seeds) and result.starts_at(seeds)
 
-  slots = List.filled(speeds.size, Slot {})
   tracks = match method {
     :plain => none
     :accurate(origins) => some(Tracks(origins, speeds.size))
   }
 
+  slots = List.filled(speeds.size, Slot {})
   var front = Front { grid, order: [], slots, queue: Heap(), tracks }
   for source, seed in seeds {
     invariant every at in 0..source { front.is_due_by(seeds[at].index, seeds[at].time) }
 
-    if method is :accurate(_) {
+    if front.is_accurate() {
       ray = Ray { source, top_speed: speeds[seed.index] }
       front.offer_estimate(seed.index, Estimate { time: seed.time, upwind: Upwind {}, ray })
     } else {
